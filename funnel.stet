@@ -1,7 +1,66 @@
 // Counts how far keyed participants get through an ordered series of steps within a deadline.
+//
+// Declare a Funnel, `record` each event in time order, and ask where a key stands whenever you
+// like. It keeps at most one timestamp per step for each key, and never the events themselves.
 
 pub module
 
-import ./plan
+import ./plan as plans { Plan }
+import ./progress { Progress }
 
-pub type InvalidPlan = plan.InvalidPlan
+pub type InvalidPlan = plans.InvalidPlan
+pub type Standing = progress.Standing
+pub type State = progress.State
+
+// A call named the time `at`, but the funnel has already recorded an event at the later `latest`.
+pub data OutOfOrder { at: Moment, latest: Moment }
+
+pub OutOfOrder is Shown {
+  fn text(self) -> Text { "{@at} is before the funnel's latest event, at {@latest}" }
+}
+
+// K identifies a participant, as an order's number or a user's name does.
+pub type Funnel<K: Key + Copy + Owned> {
+  plan: Plan,
+  // Every key that has done the first step. None is ever dropped, or it could be counted again.
+  participants: Map<K, Progress>,
+  // The time of the last event that was recorded.
+  pub readonly latest: Moment?,
+}
+
+// `steps` names the events that a participant has to do, in order, and a name may be repeated. An
+// attempt has `allowance` from its first step to its last. Any of `cancels` ends a key's attempts.
+pub fn Funnel.new(
+  take steps: List<Text>,
+  allowance: Duration,
+  take cancels: List<Text> = [],
+) -> Funnel<K> fails InvalidPlan {
+  Funnel { plan: Plan(steps, allowance, cancels), participants: Map(), latest: none }
+}
+
+// Records that `key` did `event`. Events at the same time count in the order they're recorded. One
+// that's neither a step nor a cancel only moves `latest` on, so a feed needn't be filtered first.
+pub fn Funnel.record(edit self, key: K, event: Str, at: Moment) fails OutOfOrder {
+  @check_order(at)
+  @latest = at
+
+  if edit @participants.get(key) is some(participant) {
+    participant.record(@plan, event, at)
+  } else if event == @plan.steps[0] {
+    var participant = Progress()
+    participant.record(@plan, event, at)
+    @participants[key] = participant
+  }
+}
+
+// Where a key stands at `now`, or none if it has never done the first step.
+pub fn Funnel.standing(self, key: K, now: Moment) -> Standing? fails OutOfOrder {
+  @check_order(now)
+  participant = try @participants.get(key)
+  participant.standing(@plan, now)
+}
+
+// The events aren't kept, so the funnel can't fit one into the past, or say how things stood then.
+fn Funnel.check_order(self, at: Moment) fails OutOfOrder {
+  if @latest is some(latest) and at < latest { fail OutOfOrder { at, latest } }
+}
