@@ -1,14 +1,17 @@
 // Counts how far keyed participants get through an ordered series of steps within a deadline.
 //
-// Declare a Funnel, `record` each event in time order, and ask where a key stands whenever you
-// like. It keeps at most one timestamp per step for each key, and never the events themselves.
+// Declare a Funnel, `record` each event in time order, and ask for a `report` whenever you like.
+// It keeps at most one timestamp per step for each key, and never the events themselves.
 
 pub module
 
 import ./plan as plans { Plan }
 import ./progress { Progress }
+import ./report
 
 pub type InvalidPlan = plans.InvalidPlan
+pub type Report = report.Report
+pub type StepCount = report.StepCount
 pub type Standing = progress.Standing
 pub type State = progress.State
 
@@ -51,6 +54,14 @@ pub fn Funnel.record(edit self, key: K, event: Str, at: Moment) fails OutOfOrder
     participant.record(@plan, event, at)
     @participants[key] = participant
   }
+}
+
+// How the funnel stands at `now`, supposing that every event up to then has been recorded. It looks
+// at every key, and changes nothing.
+pub fn Funnel.report(self, now: Moment) -> Report fails OutOfOrder {
+  @check_order(now)
+  standings = @participants.map((_, participant) => participant.standing(@plan, now))
+  report.tally(@plan.steps, standings)
 }
 
 // Where a key stands at `now`, or none if it has never done the first step.

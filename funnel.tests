@@ -68,3 +68,40 @@ test "the first and last Moments are measured exactly" {
   expect ages.standing(1, last)?.state == expected
   expect ages.standing(2, last)?.state == :pending(last)
 }
+
+test "a funnel with no events reports zeros" {
+  expect checkout().report(minute(0)).steps
+    == [StepCount { name: "cart" }, StepCount { name: "pay" }, StepCount { name: "deliver" }]
+}
+
+test "a report says how many reached each step, and what became of those who went no further" {
+  var orders = checkout()
+  for key in ["done", "idle", "quits", "back"] { orders.record(key, "cart", minute(0)) }
+  for key in ["done", "quits", "back"] { orders.record(key, "pay", minute(1)) }
+  orders.record("done", "deliver", minute(2))
+  orders.record("quits", "quit", minute(3))
+  for key in ["back", "new"] { orders.record(key, "cart", minute(12)) }
+
+  // "back" is pending at the step that its expired attempt reached.
+  steps = orders.report(minute(12)).steps
+  expect steps == [
+    StepCount { name: "cart", reached: 5, pending: 1, expired: 1 },
+    StepCount { name: "pay", reached: 3, pending: 1, canceled: 1 },
+    StepCount { name: "deliver", reached: 1 },
+  ]
+  expect steps.map(step => step.lost()) == [1, 1, 0]
+  expect orders.report(minute(22)).steps == steps
+  expect orders.report(minute(22) + 1us).steps.map(step => step.lost()) == [2, 2, 0]
+  expect orders.report(minute(11)) fails OutOfOrder { at: minute(11), latest: minute(12) }
+}
+
+test "a key that goes through again and again counts once" {
+  var orders = checkout()
+  for round in 0..5 {
+    for event in ["cart", "cart", "pay", "pay", "quit", "cart", "pay", "deliver"] {
+      orders.record("ann", event, minute(round * 60))
+    }
+  }
+
+  expect orders.report(minute(300)).steps.map(step => step.reached) == [1, 1, 1]
+}
