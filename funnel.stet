@@ -5,6 +5,7 @@
 
 pub module
 
+import ./finish_times
 import ./plan as plans { Plan }
 import ./progress { Progress }
 import ./report
@@ -12,6 +13,8 @@ import ./report
 pub type InvalidPlan = plans.InvalidPlan
 pub type Report = report.Report
 pub type StepCount = report.StepCount
+pub type FinishTimes = finish_times.FinishTimes
+pub type Percent = finish_times.Percent
 pub type Standing = progress.Standing
 pub type State = progress.State
 

@@ -105,3 +105,15 @@ test "a key that goes through again and again counts once" {
 
   expect orders.report(minute(300)).steps.map(step => step.reached) == [1, 1, 1]
 }
+
+test "a report times the finishers, and nobody else" {
+  var orders = checkout()
+  for key in ["ann", "bob", "cat"] { orders.record(key, "cart", minute(0)) }
+  for key in ["ann", "bob", "cat"] { orders.record(key, "pay", minute(1)) }
+  expect orders.report(minute(1)).finish_times is none
+
+  orders.record("bob", "deliver", minute(3))
+  orders.record("ann", "deliver", minute(8))
+  orders.record("cat", "deliver", minute(11))
+  expect orders.report(minute(11)).finish_times?.sorted == [3m, 8m]
+}

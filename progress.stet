@@ -11,6 +11,11 @@ pub type State =
   | expired             // It's lost, because its newest attempt ran out of time.
   | canceled            // It's lost, because its newest attempt was canceled with time left.
 
+// How long the key took, if it has finished.
+pub fn Standing.took(self) -> Duration? {
+  if @state is :finished(took) { took } else { none }
+}
+
 // Every first step begins an attempt, but there's no need to remember them all. Of the attempts
 // that have done a step, the one that began last has the most time left, and so can do whatever the
 // others could.

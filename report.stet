@@ -1,5 +1,6 @@
 // Adds up where the keys stand.
 
+import ./finish_times { FinishTimes }
 import ./progress { Standing }
 
 // `pending`, `expired` and `canceled` count the keys for which this is the furthest step. Together
@@ -15,14 +16,16 @@ pub data StepCount {
 // How many keys dropped out after this step.
 pub fn StepCount.lost(self) -> Int { @expired + @canceled }
 
-// How a funnel stood at one time, with a count for each of its steps, in order.
-pub data Report { steps: List<StepCount> }
+// How a funnel stood at one time, with a count for each of its steps, in order. `finish_times` is
+// none until somebody has finished.
+pub data Report { steps: List<StepCount>, finish_times: FinishTimes? }
 
 pub fn tally(steps: [Text], standings: [Standing]) -> Report {
   var counts = steps.map(name => StepCount { name })
   for standing in standings { count_key(edit counts, standing) }
 
-  Report { steps: counts }
+  durations = standings.filter_map(standing => standing.took())
+  Report { steps: counts, finish_times: finish_times.summarize(durations) }
 }
 
 fn count_key(edit counts: [StepCount], standing: Standing) {

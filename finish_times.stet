@@ -1,0 +1,38 @@
+// How long the finishers took.
+
+pub type Percent = Int where 0 <= it <= 100
+
+// There's one duration for each finisher, from the fastest to the slowest.
+pub type FinishTimes { pub readonly sorted: List<Duration> }
+  claim @sorted.size > 0
+
+pub FinishTimes is Equal
+
+// Returns none if nobody has finished, since there's then no average to give.
+pub fn summarize(take durations: List<Duration>) -> FinishTimes? {
+  if durations.is_empty() { return none }
+
+  durations.sort_by_int(took => took.micros())
+  FinishTimes { sorted: durations }
+}
+
+pub fn FinishTimes.fastest(self) -> Duration { @sorted[0] }
+pub fn FinishTimes.slowest(self) -> Duration { @sorted[@sorted.size - 1] }
+
+// Of an even number of finishers, this is the faster of the middle two.
+pub fn FinishTimes.median(self) -> Duration { @percentile(50) }
+
+// The shortest finisher's time that at least `percent` of the finishers were within.
+pub fn FinishTimes.percentile(self, percent: Percent) -> Duration {
+  rank = (@sorted.size * percent).ceil_div(100)
+  if rank == 0 { @fastest() } else { @sorted[rank - 1] }
+}
+
+// The average, rounded down to a microsecond.
+pub fn FinishTimes.mean(self) -> Duration {
+  // A sum of Durations is clamped at 36,000 years, which a million finishers of two weeks exceed.
+  var total: i128 = 0
+  for took in @sorted { total += took.micros() }
+
+  Int(total / @sorted.size) * 1us
+}
