@@ -33,6 +33,9 @@ pub type Funnel<K: Key + Copy + Owned> {
   // The time of the last event that was recorded.
   pub readonly latest: Moment?,
 }
+  claim every _, participant in @participants {
+    participant.reached >= 1 and @latest is some(latest) and participant.fits(@plan, latest)
+  }
 
 // `steps` names the events that a participant has to do, in order, and a name may be repeated. An
 // attempt has `allowance` from its first step to its last. Any of `cancels` ends a key's attempts.
@@ -47,6 +50,9 @@ pub fn Funnel.new(
 // Records that `key` did `event`. Events at the same time count in the order they're recorded. One
 // that's neither a step nor a cancel only moves `latest` on, so a feed needn't be filtered first.
 pub fn Funnel.record(edit self, key: K, event: Str, at: Moment) fails OutOfOrder {
+  claim fails == (old @latest is some(latest) and at < latest)
+  claim if fails { identical(self, old self) } else { @latest == at }
+
   @check_order(at)
   @latest = at
 
@@ -62,6 +68,15 @@ pub fn Funnel.record(edit self, key: K, event: Str, at: Moment) fails OutOfOrder
 // How the funnel stands at `now`, supposing that every event up to then has been recorded. It looks
 // at every key, and changes nothing.
 pub fn Funnel.report(self, now: Moment) -> Report fails OutOfOrder {
+  claim fails == (@latest is some(latest) and now < latest)
+  claim if succeeds { result.steps.size == @plan.steps.size and result.adds_up() }
+  claim if succeeds {
+    report.are_counts_of(
+      result.steps,
+      @participants.values().map(participant => participant.standing(@plan, now)),
+    )
+  }
+
   @check_order(now)
   standings = @participants.map((_, participant) => participant.standing(@plan, now))
   report.tally(@plan.steps, standings)

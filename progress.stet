@@ -16,6 +16,11 @@ pub fn Standing.took(self) -> Duration? {
   if @state is :finished(took) { took } else { none }
 }
 
+// Whether a key could stand like this in a funnel of `step_count` steps.
+pub spec fn Standing.fits(self, step_count: Int) -> Bool {
+  1 <= @reached <= step_count and (@state is :finished(_)) == (@reached == step_count)
+}
+
 // Every first step begins an attempt, but there's no need to remember them all. Of the attempts
 // that have done a step, the one that began last has the most time left, and so can do whatever the
 // others could.
@@ -23,8 +28,22 @@ pub type Progress {
   // For each step, the latest start that has reached it. A cancel or a finish empties the list.
   starts: List<Moment> = [],
   // This outlasts the attempt that earned it.
-  reached: Size = 0,
+  pub readonly reached: Size = 0,
   took: Duration? = none,
+}
+
+// Whether this could be a key's progress through `plan`, with no event after `now`.
+pub spec fn Progress.fits(self, plan: Plan, now: Moment) -> Bool {
+  @starts.size <= @reached <= plan.steps.size
+    and @starts.size < plan.steps.size
+    and (@took is not none) == (@reached == plan.steps.size)
+    and is_newest_first(@starts, now)
+}
+
+spec fn is_newest_first(starts: [Moment], now: Moment) -> Bool {
+  every step, start in starts {
+    start <= now and every earlier in 0..step { start <= starts[earlier] }
+  }
 }
 
 // The progress of a key that hasn't started.
@@ -32,6 +51,12 @@ pub fn Progress.new() -> Progress { Progress {} }
 
 // Applies one of the key's events, which have to come in time order.
 pub fn Progress.record(edit self, plan: Plan, event: Str, at: Moment) {
+  proved require @fits(plan, at)
+
+  claim @fits(plan, at)
+  claim @reached >= old @reached
+  claim if event == plan.steps[0] { @reached >= 1 }
+
   if @took is not none { return }
 
   if plan.cancels.has(event) {
@@ -51,8 +76,20 @@ pub fn Progress.record(edit self, plan: Plan, event: Str, at: Moment) {
 
 // Hands each start that has time left on to its next step, if the event is that step.
 fn advance(edit starts: List<Moment>, plan: Plan, event: Str, at: Moment) {
+  proved require starts.size < plan.steps.size
+
+  claim starts.size == old starts.size + Int(moves(old starts, old starts.size, plan, event, at))
+  claim every step, start in starts { start == start_after(old starts, step, plan, event, at) }
+
   // Going backward keeps one event from doing two steps in a row that have the same name.
   for step in reverse 0..starts.size + 1 {
+    invariant starts.size
+      == old starts.size
+        + Int(step <= old starts.size and moves(old starts, old starts.size, plan, event, at))
+    invariant every i, kept in starts {
+      kept == if i < step { (old starts)[i] } else { start_after(old starts, i, plan, event, at) }
+    }
+
     if plan.steps[step] != event { continue }
 
     start = if step == 0 { at } else { starts[step - 1] }
@@ -60,6 +97,19 @@ fn advance(edit starts: List<Moment>, plan: Plan, event: Str, at: Moment) {
 
     if step == starts.size { starts.push(start) } else { starts[step] = start }
   }
+}
+
+// Whether the event brings an attempt to `step`.
+spec fn moves(starts: [Moment], step: Int, plan: Plan, event: Str, at: Moment) -> Bool {
+  0 <= step <= starts.size
+    and step < plan.steps.size
+    and plan.steps[step] == event
+    and (step == 0 or at - starts[step - 1] <= plan.allowance)
+}
+
+spec fn start_after(starts: [Moment], step: Int, plan: Plan, event: Str, at: Moment) -> Moment? {
+  if not moves(starts, step, plan, event, at) { return starts.get(step) }
+  if step == 0 { at } else { starts[step - 1] }
 }
 
 // The first step's start is the newest, so it's the last to run out of time.

@@ -20,15 +20,69 @@ pub fn StepCount.lost(self) -> Int { @expired + @canceled }
 // none until somebody has finished.
 pub data Report { steps: List<StepCount>, finish_times: FinishTimes? }
 
+// No step's count exceeds the one before it, and nobody goes missing between two steps.
+pub spec fn Report.adds_up(self) -> Bool {
+  every step in 1..@steps.size {
+    before = @steps[step - 1]
+    @steps[step].reached <= before.reached
+      and before.reached == @steps[step].reached + before.pending + before.expired + before.canceled
+  }
+}
+
+// Whether `counts` has each of `standings` once for each step that it reached, and once for how it
+// stands at the furthest of them.
+pub spec fn are_counts_of(counts: [StepCount], standings: [Standing]) -> Bool {
+  every step, count in counts {
+    count.reached == standings.count(key => key.reached > step)
+      and count.pending
+        == standings.count(key => key.reached == step + 1 and key.state is :pending(_))
+      and count.expired == standings.count(key => key.reached == step + 1 and key.state is :expired)
+      and count.canceled
+        == standings.count(key => key.reached == step + 1 and key.state is :canceled)
+  }
+}
+
 pub fn tally(steps: [Text], standings: [Standing]) -> Report {
+  proved require every standing in standings { standing.fits(steps.size) }
+
+  claim result.steps.size == steps.size
+  claim every step, count in result.steps { count.name == steps[step] }
+  claim are_counts_of(result.steps, standings)
+  claim result.adds_up()
+
   var counts = steps.map(name => StepCount { name })
-  for standing in standings { count_key(edit counts, standing) }
+  for done, standing in standings {
+    invariant counts.size == steps.size
+    invariant every step, count in counts { count.name == steps[step] }
+    invariant are_counts_of(counts, standings[..done])
+    invariant every step in 1..counts.size {
+      counts[step - 1].reached
+        == counts[step].reached
+          + counts[step - 1].pending
+          + counts[step - 1].expired
+          + counts[step - 1].canceled
+    }
+
+    count_key(edit counts, standing)
+  }
 
   durations = standings.filter_map(standing => standing.took())
   Report { steps: counts, finish_times: finish_times.summarize(durations) }
 }
 
 fn count_key(edit counts: [StepCount], standing: Standing) {
+  proved require standing.fits(counts.size)
+
+  claim every step, count in counts {
+    before = (old counts)[step]
+    is_furthest = standing.reached == step + 1
+    count.name == before.name
+      and count.reached == before.reached + Int(standing.reached > step)
+      and count.pending == before.pending + Int(is_furthest and standing.state is :pending(_))
+      and count.expired == before.expired + Int(is_furthest and standing.state is :expired)
+      and count.canceled == before.canceled + Int(is_furthest and standing.state is :canceled)
+  }
+
   for step in 0..standing.reached { counts[step].reached += 1 }
 
   edit furthest = counts[standing.reached - 1]
