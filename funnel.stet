@@ -6,8 +6,9 @@
 pub module
 
 import ./finish_times
+import ./history { Event }
 import ./plan as plans { Plan }
-import ./progress { Progress }
+import ./progress { Progress, is_true_of }
 import ./report
 
 pub type InvalidPlan = plans.InvalidPlan
@@ -32,7 +33,15 @@ pub type Funnel<K: Key + Copy + Owned> {
   participants: Map<K, Progress>,
   // The time of the last event that was recorded.
   pub readonly latest: Moment?,
+  // Every event that was recorded, for the claims to speak of. It isn't there at run time.
+  log: ProofOnly<List<(K, Event)>>,
 }
+  claim every key, participant in @participants {
+    @latest is some(latest) and participant.sums_up(@plan, @events_of(key), latest)
+  }
+  claim every key: K {
+    @participants.has(key) or history.has_never_started(@plan, @events_of(key))
+  }
   claim every _, participant in @participants {
     participant.reached >= 1 and @latest is some(latest) and participant.fits(@plan, latest)
   }
@@ -44,7 +53,22 @@ pub fn Funnel.new(
   allowance: Duration,
   take cancels: List<Text> = [],
 ) -> Funnel<K> fails InvalidPlan {
-  Funnel { plan: Plan(steps, allowance, cancels), participants: Map(), latest: none }
+  claim if succeeds {
+    result.latest is none and every key: K { result.events_of(key).size == 0 }
+  }
+
+  claim if succeeds {
+    result.plan.steps == old steps
+      and result.plan.allowance == allowance
+      and result.plan.cancels == old cancels
+  }
+
+  Funnel {
+    plan: Plan(steps, allowance, cancels),
+    participants: Map(),
+    latest: none,
+    log: proof_only([]),
+  }
 }
 
 // Records that `key` did `event`. Events at the same time count in the order they're recorded. One
@@ -52,15 +76,34 @@ pub fn Funnel.new(
 pub fn Funnel.record(edit self, key: K, event: Str, at: Moment) fails OutOfOrder {
   claim fails == (old @latest is some(latest) and at < latest)
   claim if fails { identical(self, old self) } else { @latest == at }
+  claim identical(@plan, old @plan)
+  claim if succeeds {
+    @events_of(key) == (old self).events_of(key) + [Event { name: event, at }]
+  }
+
+  claim every other: K {
+    other == key or @events_of(other) == (old self).events_of(other)
+  }
 
   @check_order(at)
   @latest = at
+  spec past = (old self).events_of(key)
+  @log = proof_only(@log + [(key, Event { name: event, at })])
+  prove @events_of(key) == past + [Event { name: event, at }]
+  prove every other: K {
+    other == key or @events_of(other) == (old self).events_of(other)
+  }
 
   if edit @participants.get(key) is some(participant) {
-    participant.record(@plan, event, at)
+    proof progress.time_can_pass(participant, @plan, past, (old @latest) else at, at)
+    participant.record(@plan, event, at, proof_only(past))
+    prove participant.sums_up(@plan, past + [Event { name: event, at }], at)
   } else if event == @plan.steps[0] {
+    proof history.nothing_without_a_start(@plan, past)
     var participant = Progress()
-    participant.record(@plan, event, at)
+    prove participant.sums_up(@plan, past, at)
+    participant.record(@plan, event, at, proof_only(past))
+    prove participant.sums_up(@plan, past + [Event { name: event, at }], at)
     @participants[key] = participant
   }
 }
@@ -69,6 +112,12 @@ pub fn Funnel.record(edit self, key: K, event: Str, at: Moment) fails OutOfOrder
 // at every key, and changes nothing.
 pub fn Funnel.report(self, now: Moment) -> Report fails OutOfOrder {
   claim fails == (@latest is some(latest) and now < latest)
+  claim if succeeds {
+    every key, participant in @participants {
+      is_true_of(participant.standing(@plan, now), @plan, @events_of(key), now)
+    }
+  }
+
   claim if succeeds { result.steps.size == @plan.steps.size and result.adds_up() }
   claim if succeeds {
     report.are_counts_of(
@@ -84,12 +133,29 @@ pub fn Funnel.report(self, now: Moment) -> Report fails OutOfOrder {
 
 // Where a key stands at `now`, or none if it has never done the first step.
 pub fn Funnel.standing(self, key: K, now: Moment) -> Standing? fails OutOfOrder {
+  claim fails == (@latest is some(latest) and now < latest)
+  claim if succeeds {
+    (result is none) == history.has_never_started(@plan, @events_of(key))
+  }
+
+  claim if succeeds and result is some(found) { is_true_of(found, @plan, @events_of(key), now) }
+
   @check_order(now)
   participant = try @participants.get(key)
+  prove history.ever_reached(@plan, @events_of(key), 0)
+  proof if history.has_never_started(@plan, @events_of(key)) {
+    history.nothing_without_a_start(@plan, @events_of(key))
+  }
+
   participant.standing(@plan, now)
 }
 
 // The events aren't kept, so the funnel can't fit one into the past, or say how things stood then.
 fn Funnel.check_order(self, at: Moment) fails OutOfOrder {
   if @latest is some(latest) and at < latest { fail OutOfOrder { at, latest } }
+}
+
+// Every event that has been recorded for a key, in order.
+spec fn Funnel.events_of(self, key: K) -> [Event] {
+  @log.filter(entry => entry.0 == key).map(entry => entry.1)
 }

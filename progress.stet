@@ -1,5 +1,6 @@
 // How far one key has got, and how an event moves it on.
 
+import ./history { Event, ever_reached, finished_in, has_done, has_time_left }
 import ./plan { Plan }
 
 // Where a key stands. `reached` is the most steps that any one of its attempts has done.
@@ -21,6 +22,16 @@ pub spec fn Standing.fits(self, step_count: Int) -> Bool {
   1 <= @reached <= step_count and (@state is :finished(_)) == (@reached == step_count)
 }
 
+// Whether this is what all of a key's `events` say of it at `now`.
+pub spec fn is_true_of(standing: Standing, plan: Plan, events: [Event], now: Moment) -> Bool {
+  (every step in 0..plan.steps.size {
+    (step < standing.reached) == ever_reached(plan, events, step)
+  })
+    and (standing.state is :pending(_)) == has_time_left(plan, events, now)
+    and (standing.state is :finished(_)) == ever_reached(plan, events, plan.steps.size - 1)
+    and if standing.state is :finished(took) { finished_in(plan, events, took) }
+}
+
 // Every first step begins an attempt, but there's no need to remember them all. Of the attempts
 // that have done a step, the one that began last has the most time left, and so can do whatever the
 // others could.
@@ -40,6 +51,43 @@ pub spec fn Progress.fits(self, plan: Plan, now: Moment) -> Bool {
     and is_newest_first(@starts, now)
 }
 
+// Whether this has all that still matters at `now` of a key's `events`.
+pub spec fn Progress.sums_up(self, plan: Plan, events: [Event], now: Moment) -> Bool {
+  (every step in 0..plan.steps.size { (step < @reached) == ever_reached(plan, events, step) })
+    and if @took is some(took) {
+      finished_in(plan, events, took)
+    } else {
+      are_best_starts(@starts, plan, events, now)
+    }
+}
+
+// Waiting only takes time from attempts, so nothing that was dropped comes to matter again.
+pub proof fn time_can_pass(
+  progress: Progress,
+  plan: Plan,
+  events: [Event],
+  from: Moment,
+  to: Moment,
+) {
+  require from <= to and progress.sums_up(plan, events, from)
+
+  claim progress.sums_up(plan, events, to)
+}
+
+// Of the starts with time left, each one that's kept is real, and none that was dropped is better.
+spec fn are_best_starts(starts: [Moment], plan: Plan, events: [Event], now: Moment) -> Bool {
+  (every step, start in starts {
+    if now - start <= plan.allowance { has_done(plan, events, start, step) }
+  })
+    and every step in 0..plan.steps.size {
+      every start: Moment {
+        if now - start <= plan.allowance and has_done(plan, events, start, step) {
+          step < starts.size and start <= starts[step]
+        }
+      }
+    }
+}
+
 spec fn is_newest_first(starts: [Moment], now: Moment) -> Bool {
   every step, start in starts {
     start <= now and every earlier in 0..step { start <= starts[earlier] }
@@ -49,11 +97,22 @@ spec fn is_newest_first(starts: [Moment], now: Moment) -> Bool {
 // The progress of a key that hasn't started.
 pub fn Progress.new() -> Progress { Progress {} }
 
-// Applies one of the key's events, which have to come in time order.
-pub fn Progress.record(edit self, plan: Plan, event: Str, at: Moment) {
+// Applies one of the key's events, which have to come in time order. `past` is the key's earlier
+// events, and is only there for the claims.
+pub fn Progress.record(
+  edit self,
+  plan: Plan,
+  event: Str,
+  at: Moment,
+  past: ProofOnly<List<Event>>,
+) {
   proved require @fits(plan, at)
 
   claim @fits(plan, at)
+  claim if (old self).sums_up(plan, past, at) {
+    @sums_up(plan, past + [Event { name: event, at }], at)
+  }
+
   claim @reached >= old @reached
   claim if event == plan.steps[0] { @reached >= 1 }
 

@@ -7,7 +7,12 @@ fn after(story: Str, now: Int, plan: Plan = checkout()) -> (Int, State) {
   var progress = Progress()
   for word in story.words() {
     (event, at) = word.cut('@')
-    progress.record(plan, event, minute(at?.to_int() else panic("{word} has no time")))
+    progress.record(
+      plan,
+      event,
+      minute(at?.to_int() else panic("{word} has no time")),
+      proof_only([]),
+    )
   }
 
   standing = progress.standing(plan, minute(now))

@@ -1,0 +1,62 @@
+// What it means to get through a funnel, in terms of all of a key's events. The package keeps no
+// such history. Its claims use these definitions to say that the few timestamps do just as well.
+
+import ./plan { Plan }
+
+pub spec data Event { name: Text, at: Moment }
+
+// Whether an attempt that began at `start` has done every step up to and including `step`, each by
+// an event of its own, in order and within the allowance, and hasn't been canceled since.
+pub spec fn has_done(plan: Plan, events: [Event], start: Moment, step: Int) -> Bool {
+  last = events.last() else return false
+  before = events[..events.size - 1]
+  if plan.cancels.has(last.name) { return false }
+  if has_done(plan, before, start, step) { return true }
+  if plan.steps.get(step) != last.name { return false }
+  if step == 0 { return last.at == start }
+
+  last.at - start <= plan.allowance and has_done(plan, before, start, step - 1)
+}
+
+// Whether any attempt ever got as far as `step`, whatever became of it afterward.
+pub spec fn ever_reached(plan: Plan, events: [Event], step: Int) -> Bool {
+  if events.size == 0 { return false }
+
+  ever_reached(plan, events[..events.size - 1], step)
+    or any start: Moment { has_done(plan, events, start, step) }
+}
+
+// Whether a key that hasn't finished has an attempt that's neither canceled nor expired at `now`.
+pub spec fn has_time_left(plan: Plan, events: [Event], now: Moment) -> Bool {
+  not ever_reached(plan, events, plan.steps.size - 1) and any start: Moment {
+    has_done(plan, events, start, 0) and now - start <= plan.allowance
+  }
+}
+
+// Whether `took` is the time to a key's first finish, from the latest start that led to it.
+pub spec fn finished_in(plan: Plan, events: [Event], took: Duration) -> Bool {
+  last = events.last() else return false
+  before = events[..events.size - 1]
+  goal = plan.steps.size - 1
+  if ever_reached(plan, before, goal) { return finished_in(plan, before, took) }
+
+  (any start: Moment {
+    has_done(plan, events, start, goal) and last.at - start == took
+  })
+    and every start: Moment {
+      if has_done(plan, events, start, goal) { last.at - start >= took }
+    }
+}
+
+pub spec fn has_never_started(plan: Plan, events: [Event]) -> Bool {
+  every event in events { event.name != plan.steps[0] }
+}
+
+pub proof fn nothing_without_a_start(plan: Plan, events: [Event]) {
+  require has_never_started(plan, events)
+
+  claim every step: Int {
+    not ever_reached(plan, events, step)
+      and every start: Moment { not has_done(plan, events, start, step) }
+  }
+}
