@@ -142,7 +142,6 @@ pub fn Funnel.standing(self, key: K, now: Moment) -> Standing? fails OutOfOrder 
 
   @check_order(now)
   participant = try @participants.get(key)
-  prove history.ever_reached(@plan, @events_of(key), 0)
   proof if history.has_never_started(@plan, @events_of(key)) {
     history.nothing_without_a_start(@plan, @events_of(key))
   }

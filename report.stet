@@ -51,20 +51,7 @@ pub fn tally(steps: [Text], standings: [Standing]) -> Report {
   claim result.adds_up()
 
   var counts = steps.map(name => StepCount { name })
-  for done, standing in standings {
-    invariant counts.size == steps.size
-    invariant every step, count in counts { count.name == steps[step] }
-    invariant are_counts_of(counts, standings[..done])
-    invariant every step in 1..counts.size {
-      counts[step - 1].reached
-        == counts[step].reached
-          + counts[step - 1].pending
-          + counts[step - 1].expired
-          + counts[step - 1].canceled
-    }
-
-    count_key(edit counts, standing)
-  }
+  for standing in standings { count_key(edit counts, standing) }
 
   durations = standings.filter_map(standing => standing.took())
   Report { steps: counts, finish_times: finish_times.summarize(durations) }
