@@ -33,17 +33,12 @@ pub type Funnel<K: Key + Copy + Owned> {
   participants: Map<K, Progress>,
   // The time of the last event that was recorded.
   pub readonly latest: Moment?,
-  // Every event that was recorded, for the claims to speak of. It isn't there at run time.
-  log: ProofOnly<List<(K, Event)>>,
 }
-  claim every key, participant in @participants {
-    @latest is some(latest) and participant.sums_up(@plan, @events_of(key), latest)
-  }
-  claim every key: K {
-    @participants.has(key) or history.has_never_started(@plan, @events_of(key))
-  }
   claim every _, participant in @participants {
-    participant.reached >= 1 and @latest is some(latest) and participant.fits(@plan, latest)
+    participant.reached >= 1
+      and @latest is some(latest)
+      and participant.fits(@plan, latest)
+      and participant.is_current(@plan, latest)
   }
 
 // `steps` names the events that a participant has to do, in order, and a name may be repeated. An
@@ -53,22 +48,14 @@ pub fn Funnel.new(
   allowance: Duration,
   take cancels: List<Text> = [],
 ) -> Funnel<K> fails InvalidPlan {
-  claim if succeeds {
-    result.latest is none and every key: K { result.events_of(key).size == 0 }
-  }
-
+  claim if succeeds { result.latest is none and result.participants.is_empty() }
   claim if succeeds {
     result.plan.steps == old steps
       and result.plan.allowance == allowance
       and result.plan.cancels == old cancels
   }
 
-  Funnel {
-    plan: Plan(steps, allowance, cancels),
-    participants: Map(),
-    latest: none,
-    log: proof_only([]),
-  }
+  Funnel { plan: Plan(steps, allowance, cancels), participants: Map(), latest: none }
 }
 
 // Records that `key` did `event`. Events at the same time count in the order they're recorded. One
@@ -77,33 +64,28 @@ pub fn Funnel.record(edit self, key: K, event: Str, at: Moment) fails OutOfOrder
   claim fails == (old @latest is some(latest) and at < latest)
   claim if fails { identical(self, old self) } else { @latest == at }
   claim identical(@plan, old @plan)
+
+  // From a key's first start on, each of its events is added to its own history and to no other.
   claim if succeeds {
+    @participants.has(key) == ((old @participants).has(key) or event == @plan.steps[0])
+  }
+
+  claim if succeeds and @participants.has(key) {
     @events_of(key) == (old self).events_of(key) + [Event { name: event, at }]
   }
 
   claim every other: K {
-    other == key or @events_of(other) == (old self).events_of(other)
+    other == key or identical(@participants.get(other), (old @participants).get(other))
   }
 
   @check_order(at)
   @latest = at
-  spec past = (old self).events_of(key)
-  @log = proof_only(@log + [(key, Event { name: event, at })])
-  prove @events_of(key) == past + [Event { name: event, at }]
-  prove every other: K {
-    other == key or @events_of(other) == (old self).events_of(other)
-  }
 
   if edit @participants.get(key) is some(participant) {
-    proof progress.time_can_pass(participant, @plan, past, (old @latest) else at, at)
-    participant.record(@plan, event, at, proof_only(past))
-    prove participant.sums_up(@plan, past + [Event { name: event, at }], at)
+    participant.record(@plan, event, at)
   } else if event == @plan.steps[0] {
-    proof history.nothing_without_a_start(@plan, past)
     var participant = Progress()
-    prove participant.sums_up(@plan, past, at)
-    participant.record(@plan, event, at, proof_only(past))
-    prove participant.sums_up(@plan, past + [Event { name: event, at }], at)
+    participant.record(@plan, event, at)
     @participants[key] = participant
   }
 }
@@ -113,8 +95,8 @@ pub fn Funnel.record(edit self, key: K, event: Str, at: Moment) fails OutOfOrder
 pub fn Funnel.report(self, now: Moment) -> Report fails OutOfOrder {
   claim fails == (@latest is some(latest) and now < latest)
   claim if succeeds {
-    every key, participant in @participants {
-      is_true_of(participant.standing(@plan, now), @plan, @events_of(key), now)
+    every _, participant in @participants {
+      is_true_of(participant.standing(@plan, now), @plan, participant.events, now)
     }
   }
 
@@ -134,18 +116,12 @@ pub fn Funnel.report(self, now: Moment) -> Report fails OutOfOrder {
 // Where a key stands at `now`, or none if it has never done the first step.
 pub fn Funnel.standing(self, key: K, now: Moment) -> Standing? fails OutOfOrder {
   claim fails == (@latest is some(latest) and now < latest)
-  claim if succeeds {
-    (result is none) == history.has_never_started(@plan, @events_of(key))
-  }
+  claim if succeeds { (result is none) == not @participants.has(key) }
 
   claim if succeeds and result is some(found) { is_true_of(found, @plan, @events_of(key), now) }
 
   @check_order(now)
   participant = try @participants.get(key)
-  proof if history.has_never_started(@plan, @events_of(key)) {
-    history.nothing_without_a_start(@plan, @events_of(key))
-  }
-
   participant.standing(@plan, now)
 }
 
@@ -154,7 +130,7 @@ fn Funnel.check_order(self, at: Moment) fails OutOfOrder {
   if @latest is some(latest) and at < latest { fail OutOfOrder { at, latest } }
 }
 
-// Every event that has been recorded for a key, in order.
+// A key's events from its first start on. Any before that can't be part of an attempt.
 spec fn Funnel.events_of(self, key: K) -> [Event] {
-  @log.filter(entry => entry.0 == key).map(entry => entry.1)
+  if @participants.get(key) is some(participant) { participant.events } else { [] }
 }

@@ -47,16 +47,3 @@ pub spec fn finished_in(plan: Plan, events: [Event], took: Duration) -> Bool {
       if has_done(plan, events, start, goal) { last.at - start >= took }
     }
 }
-
-pub spec fn has_never_started(plan: Plan, events: [Event]) -> Bool {
-  every event in events { event.name != plan.steps[0] }
-}
-
-pub proof fn nothing_without_a_start(plan: Plan, events: [Event]) {
-  require has_never_started(plan, events)
-
-  claim every step: Int {
-    not ever_reached(plan, events, step)
-      and every start: Moment { not has_done(plan, events, start, step) }
-  }
-}

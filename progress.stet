@@ -41,6 +41,8 @@ pub type Progress {
   // This outlasts the attempt that earned it.
   pub readonly reached: Size = 0,
   took: Duration? = none,
+  // The key's events, for the claims to speak of. They aren't there at run time.
+  pub readonly events: ProofOnly<List<Event>> = proof_only([]),
 }
 
 // Whether this could be a key's progress through `plan`, with no event after `now`.
@@ -51,27 +53,25 @@ pub spec fn Progress.fits(self, plan: Plan, now: Moment) -> Bool {
     and is_newest_first(@starts, now)
 }
 
-// Whether this has all that still matters at `now` of a key's `events`.
-pub spec fn Progress.sums_up(self, plan: Plan, events: [Event], now: Moment) -> Bool {
-  (every step in 0..plan.steps.size { (step < @reached) == ever_reached(plan, events, step) })
+// Whether this has all that still matters at `now` of the key's events.
+pub spec fn Progress.is_current(self, plan: Plan, now: Moment) -> Bool {
+  opaque
+
+  (every step in 0..plan.steps.size { (step < @reached) == ever_reached(plan, @events, step) })
     and if @took is some(took) {
-      finished_in(plan, events, took)
+      finished_in(plan, @events, took)
     } else {
-      are_best_starts(@starts, plan, events, now)
+      are_best_starts(@starts, plan, @events, now)
     }
 }
 
 // Waiting only takes time from attempts, so nothing that was dropped comes to matter again.
-pub proof fn time_can_pass(
-  progress: Progress,
-  plan: Plan,
-  events: [Event],
-  from: Moment,
-  to: Moment,
-) {
-  require from <= to and progress.sums_up(plan, events, from)
+pub proof fn time_can_pass(progress: Progress, plan: Plan, from: Moment, to: Moment) {
+  about progress.is_current(plan, from), progress.is_current(plan, to)
 
-  claim progress.sums_up(plan, events, to)
+  require from <= to and progress.is_current(plan, from)
+
+  claim progress.is_current(plan, to)
 }
 
 // Of the starts with time left, each one that's kept is real, and none that was dropped is better.
@@ -95,27 +95,24 @@ spec fn is_newest_first(starts: [Moment], now: Moment) -> Bool {
 }
 
 // The progress of a key that hasn't started.
-pub fn Progress.new() -> Progress { Progress {} }
-
-// Applies one of the key's events, which have to come in time order. `past` is the key's earlier
-// events, and is only there for the claims.
-pub fn Progress.record(
-  edit self,
-  plan: Plan,
-  event: Str,
-  at: Moment,
-  past: ProofOnly<List<Event>>,
-) {
-  proved require @fits(plan, at)
-
-  claim @fits(plan, at)
-  claim if (old self).sums_up(plan, past, at) {
-    @sums_up(plan, past + [Event { name: event, at }], at)
+pub fn Progress.new() -> Progress {
+  claim every plan: Plan {
+    every now: Moment { result.is_current(plan, now) }
   }
 
+  Progress {}
+}
+
+// Applies one of the key's events, which have to come in time order.
+pub fn Progress.record(edit self, plan: Plan, event: Str, at: Moment) {
+  proved require @fits(plan, at) and @is_current(plan, at)
+
+  claim @fits(plan, at) and @is_current(plan, at)
+  claim @events == old @events + [Event { name: event, at }]
   claim @reached >= old @reached
   claim if event == plan.steps[0] { @reached >= 1 }
 
+  @events = proof_only(@events + [Event { name: event, at }])
   if @took is not none { return }
 
   if plan.cancels.has(event) {
@@ -177,6 +174,8 @@ fn Progress.has_time(self, plan: Plan, now: Moment) -> Bool {
 }
 
 pub fn Progress.standing(self, plan: Plan, now: Moment) -> Standing {
+  claim if @fits(plan, now) and @is_current(plan, now) { is_true_of(result, plan, @events, now) }
+
   Standing { reached: @reached, state: @state(plan, now) }
 }
 

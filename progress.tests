@@ -7,12 +7,7 @@ fn after(story: Str, now: Int, plan: Plan = checkout()) -> (Int, State) {
   var progress = Progress()
   for word in story.words() {
     (event, at) = word.cut('@')
-    progress.record(
-      plan,
-      event,
-      minute(at?.to_int() else panic("{word} has no time")),
-      proof_only([]),
-    )
+    progress.record(plan, event, minute(at?.to_int() else panic("{word} has no time")))
   }
 
   standing = progress.standing(plan, minute(now))
