@@ -5,6 +5,8 @@
 
 pub module
 
+must only panic explicitly
+
 import ./finish_times
 import ./history { Event }
 import ./plan as plans { Plan }
