@@ -4,8 +4,7 @@ pub type Plan {
   pub readonly steps: List<Text>,
   pub readonly allowance: Duration,
   pub readonly cancels: List<Text>,
-}
-  claim @steps.size > 0 and @allowance >= 0s
+} where steps.size > 0 and allowance >= 0s
   claim every step in @steps { not @cancels.has(step) }
 
 pub type InvalidPlan = no_steps | negative_allowance | step_cancels(Text)
