@@ -55,16 +55,16 @@ demo/main.stet is a longer example, with a refund and a second attempt.
 Every key that has started is remembered, so that it can't count twice. A million Int keys in a funnel of three steps took about 115 MB and under half a second, with their report. A funnel lives in memory, and can't be saved.
 
 ## What's proved
-These hold for any steps and any feed. history.stet has the definitions that they use.
+These hold for any steps and any feed. history.stet has the definitions that they use, in terms of a key's events from its first start on.
 - No step's count exceeds the one before it. Those who reached a step are exactly those who reached the next, are pending there or were lost there.
 - A key counts once for a step if one of its attempts did all the steps up to that one, in order, in time and with no cancel in between, and otherwise not at all. So a later start can succeed after an earlier one has expired.
 - A key that hasn't finished is pending exactly when one of its attempts is neither canceled nor expired, so a key with time left is never lost.
 - The time that `standing` gives for a finisher runs from the latest start that led to its first finish.
-- A call is refused exactly when its time is before `latest`, and a refused event changes nothing.
+- An event or a question is refused exactly when its time is before `latest`, and a refused event changes nothing.
 - A key holds fewer start times than there are steps.
 - No index is out of range, and no division is by zero.
 
-They're proved here for five types of key: an Int, a Text, bytes, a tuple and a record (proved.stet). Your own program's proof checks them again for its type.
+The proofs are checked for five types of key: an Int, a Text, bytes, a tuple and a record (proved.stet).
 
 ## What's only tested
-Whether a lost key is expired or canceled, a pending key's deadline and the list in `finish_times` are compared with a model that keeps every attempt. The median, mean and percentiles, and which declarations are refused, have tests of their own.
+Whether a lost key is expired or canceled, a pending key's deadline and the list in `finish_times` are compared with a model that keeps every attempt. `lost()`, the median, mean and percentiles, and which declarations are refused, have tests of their own.
