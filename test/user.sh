@@ -1,0 +1,68 @@
+#!/bin/sh
+# Adds the package to a separate project, and releases and runs programs there as a user would.
+# A user's release proves the package again for the user's own types, so it can fail where the
+# package's own passes.
+set -eu
+
+package=$PWD
+scratch=$(mktemp -d)
+trap 'rm -rf "$scratch"' EXIT
+cd "$scratch"
+stet new shop tool empty
+cd shop
+stet add "$package" acme/funnel
+
+# Prints what's in the README's code block of the given language.
+readme_block() {
+  awk -v opening='```'"$1" '/^```/ { inside = ($0 == opening); next } inside' "$package/README.md"
+}
+
+# The README's example prints what the README says it does.
+readme_block stet > src/main.stet
+readme_block text > ../expected
+stet release
+out/main > ../printed
+diff ../expected ../printed
+
+# Each call can be released for each kind of key, even with a claim that relies on the package's.
+cat > src/main.stet <<'END'
+import acme/funnel { Funnel, Report }
+
+data Visit { site: Text, visitor: u64 }
+type Visitor = member(Int) | guest(Text)
+
+fn report_of<K: Key + Copy + Owned>(orders: Funnel<K>, now: Moment) -> Report {
+  claim if succeeds {
+    every step in 1..result.steps.size {
+      result.steps[step].reached <= result.steps[step - 1].reached
+    }
+  }
+
+  orders.report(now)
+}
+
+fn check_out<K: Key + Copy + Owned>(key: K) {
+  var orders = Funnel<K>.new(["cart", "payment"], 1h, cancels: ["quit"])
+  now = Moment.epoch() + 5s
+  orders.record(key, "cart", Moment.epoch())
+  orders.record(key, "payment", now)
+
+  report = report_of(orders, now)
+  standing = orders.standing(key, now) else return
+  times = report.finish_times else return
+  Console.print("{standing.reached} {times.fastest()} {times.median()} {times.mean()}")
+}
+
+fn main() {
+  check_out<Int>(7)
+  check_out<Text>("A-1")
+  check_out<List<u8>>([1, 2])
+  check_out<(Text, Int)>(("A", 1))
+  check_out<Visit>(Visit { site: "shop", visitor: 1 })
+  check_out<Visitor>(:guest("ann"))
+}
+END
+for _ in 1 2 3 4 5 6; do echo "2 5s 5s 5s"; done > ../expected
+stet release
+out/main > ../printed
+diff ../expected ../printed
