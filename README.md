@@ -62,9 +62,11 @@ These hold for any steps and any feed. history.stet has the definitions that the
 - The time that `standing` gives for a finisher runs from the latest start that led to its first finish.
 - An event or a question is refused exactly when its time is before `latest`, and a refused event changes nothing.
 - A key holds fewer start times than there are steps.
-- No index is out of range, and no division is by zero.
+- No call panics: no index is out of range, no division is by zero and no count overflows.
 
 The proofs are checked for five types of key: an Int, a Text, bytes, a tuple and a record (proved.stet).
+
+The proof that no call panics doesn't cover running out of memory, or hashing and comparing your own type of key. It rests on the package's claims, so the guards stay in a build, and Stet doesn't accept `record` or `report` under a `must not panic` line of your own.
 
 ## What's only tested
 Whether a lost key is expired or canceled, a pending key's deadline and the list in `finish_times` are compared with a model that keeps every attempt. `lost()`, the median, mean and percentiles, and which declarations are refused, have tests of their own.

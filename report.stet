@@ -57,8 +57,14 @@ pub fn tally(steps: [Text], standings: [Standing]) -> Report {
   Report { steps: counts, finish_times: finish_times.summarize(durations) }
 }
 
+// Whether one more key can be counted. It always can, since no list of keys is that long.
+spec fn StepCount.has_room(self) -> Bool {
+  [@reached, @pending, @expired, @canceled].all(count => count < Size.largest())
+}
+
 fn count_key(edit counts: [StepCount], standing: Standing) {
   proved require standing.fits(counts.size)
+  proved require every count in counts { count.has_room() }
 
   claim every step, count in counts {
     before = (old counts)[step]

@@ -10,7 +10,10 @@ trap 'rm -rf "$scratch"' EXIT
 cd "$scratch"
 stet new shop tool empty
 cd shop
-stet add "$package" acme/funnel
+
+# Adding it doesn't warn of anything unproved, such as a guard that could panic.
+stet add "$package" acme/funnel > ../added 2>&1 || { cat ../added; exit 1; }
+if grep -i -e unproved -e 'not proved' ../added; then exit 1; fi
 
 # Prints what's in the README's code block of the given language.
 readme_block() {
@@ -29,7 +32,7 @@ cat > src/main.stet <<'END'
 import acme/funnel { Funnel, Report }
 
 data Visit { site: Text, visitor: u64 }
-type Visitor = member(Int) | guest(Text)
+type Visitor = member(Int) | guest_of(Visitor)
 
 fn report_of<K: Key + Copy + Owned>(orders: Funnel<K>, now: Moment) -> Report {
   claim if succeeds {
@@ -59,7 +62,7 @@ fn main() {
   check_out<List<u8>>([1, 2])
   check_out<(Text, Int)>(("A", 1))
   check_out<Visit>(Visit { site: "shop", visitor: 1 })
-  check_out<Visitor>(:guest("ann"))
+  check_out<Visitor>(:guest_of(:member(3)))
 }
 END
 for _ in 1 2 3 4 5 6; do echo "2 5s 5s 5s"; done > ../expected
