@@ -60,6 +60,7 @@ These hold for any steps and any feed. history.stet has the definitions that the
 - A key counts once for a step if one of its attempts did all the steps up to that one, in order, in time and with no cancel in between, and otherwise not at all. So a later start can succeed after an earlier one has expired.
 - A key that hasn't finished is pending exactly when one of its attempts is neither canceled nor expired, so a key with time left is never lost.
 - The time that `standing` gives for a finisher runs from the latest start that led to its first finish.
+- `finish_times` has each finisher's own time, once, and no other, from the fastest to the slowest. So it has as many times as the last step's count, and is none just when that's 0.
 - An event or a question is refused exactly when its time is before `latest`, and a refused event changes nothing.
 - A key holds fewer start times than there are steps.
 - No call panics: no index is out of range, no division is by zero and no count overflows.
@@ -69,4 +70,4 @@ The proofs are checked for five types of key: an Int, a Text, bytes, a tuple and
 The proof that no call panics doesn't cover running out of memory, or hashing and comparing your own type of key. It rests on the package's claims, so the guards stay in a build, and Stet doesn't accept `record` or `report` under a `must not panic` line of your own.
 
 ## What's only tested
-Whether a lost key is expired or canceled, a pending key's deadline and the list in `finish_times` are compared with a model that keeps every attempt. `lost()`, the median, mean and percentiles, and which declarations are refused, have tests of their own.
+Whether a lost key is expired or canceled, and a pending key's deadline, are compared with a model that keeps every attempt. `lost()`, the median, mean and percentiles, and which declarations are refused, have tests of their own.

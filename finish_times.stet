@@ -5,11 +5,21 @@ pub type Percent = Int where 0 <= it <= 100
 // There's one duration for each finisher, from the fastest to the slowest.
 pub type FinishTimes { pub readonly sorted: List<Duration> }
   claim @sorted.size > 0
+  claim every i, took in @sorted {
+    every faster in 0..i { @sorted[faster] <= took }
+  }
 
 pub FinishTimes is Equal
 
+// Whether `times` has each of `durations` as often as it occurs, and nothing else.
+pub spec fn are_times_of(times: FinishTimes?, durations: [Duration]) -> Bool {
+  if times is some(found) { is_permutation(found.sorted, durations) } else { durations.size == 0 }
+}
+
 // Returns none if nobody has finished, since there's then no average to give.
 pub fn summarize(take durations: List<Duration>) -> FinishTimes? {
+  claim are_times_of(result, old durations)
+
   if durations.is_empty() { return none }
 
   durations.sort_by_int(took => took.micros())

@@ -104,11 +104,11 @@ pub fn Funnel.report(self, now: Moment) -> Report fails OutOfOrder {
 
   claim if succeeds { result.steps.size == @plan.steps.size and result.adds_up() }
   claim if succeeds {
-    report.are_counts_of(
-      result.steps,
-      @participants.values().map(participant => participant.standing(@plan, now)),
-    )
+    standings = @participants.values().map(participant => participant.standing(@plan, now))
+    report.are_counts_of(result.steps, standings) and result.times_finishers(standings)
   }
+
+  claim if succeeds { result.has_time_for_each_finisher() }
 
   @check_order(now)
   standings = @participants.map((_, participant) => participant.standing(@plan, now))

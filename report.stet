@@ -1,6 +1,6 @@
 // Adds up where the keys stand.
 
-import ./finish_times { FinishTimes }
+import ./finish_times { FinishTimes, are_times_of }
 import ./progress { Standing }
 
 // `pending`, `expired` and `canceled` count the keys for which this is the furthest step. Together
@@ -42,6 +42,18 @@ pub spec fn are_counts_of(counts: [StepCount], standings: [Standing]) -> Bool {
   }
 }
 
+// Whether the report has the time of each of `standings` that has finished, and no other.
+pub spec fn Report.times_finishers(self, standings: [Standing]) -> Bool {
+  durations = standings.filter_map(key => if key.state is :finished(took) { took } else { none })
+  are_times_of(@finish_times, durations)
+}
+
+// Whether the report has as many times as there are keys at its last step.
+pub spec fn Report.has_time_for_each_finisher(self) -> Bool {
+  @steps.last() is some(last)
+    and last.reached == if @finish_times is some(times) { times.sorted.size } else { 0 }
+}
+
 pub fn tally(steps: [Text], standings: [Standing]) -> Report {
   proved require every standing in standings { standing.fits(steps.size) }
 
@@ -49,11 +61,17 @@ pub fn tally(steps: [Text], standings: [Standing]) -> Report {
   claim every step, count in result.steps { count.name == steps[step] }
   claim are_counts_of(result.steps, standings)
   claim result.adds_up()
+  claim result.times_finishers(standings)
+  claim if steps.size > 0 { result.has_time_for_each_finisher() }
 
   var counts = steps.map(name => StepCount { name })
   for standing in standings { count_key(edit counts, standing) }
 
   durations = standings.filter_map(standing => standing.took())
+
+  // Without this step, the proof that each finisher has a time takes a long search.
+  prove durations.size == standings.count(key => key.reached > steps.size - 1)
+
   Report { steps: counts, finish_times: finish_times.summarize(durations) }
 }
 
