@@ -59,6 +59,8 @@ These hold for any steps and any feed. history.stet has the definitions that the
 - No step's count exceeds the one before it. Those who reached a step are exactly those who reached the next, are pending there or were lost there.
 - A key counts once for a step if one of its attempts did all the steps up to that one, in order, in time and with no cancel in between, and otherwise not at all. So a later start can succeed after an earlier one has expired.
 - A key that hasn't finished is pending exactly when one of its attempts is neither canceled nor expired, so a key with time left is never lost.
+- A pending key's deadline is its newest start plus the allowance, and is the last moment at which it would still be pending if it did nothing more.
+- A lost key is canceled exactly when a cancel came while its newest attempt had time. Otherwise it's expired, and that attempt's allowance has run out.
 - The time that `standing` gives for a finisher runs from the latest start that led to its first finish.
 - `finish_times` has each finisher's own time, once, and no other, from the fastest to the slowest. So it has as many times as the last step's count, and is none just when that's 0.
 - An event or a question is refused exactly when its time is before `latest`, and a refused event changes nothing.
@@ -70,4 +72,4 @@ The proofs are checked for five types of key: an Int, a Text, bytes, a tuple and
 The proof that no call panics doesn't cover running out of memory, or hashing and comparing your own type of key. It rests on the package's claims, so the guards stay in a build, and Stet doesn't accept `record` or `report` under a `must not panic` line of your own.
 
 ## What's only tested
-Whether a lost key is expired or canceled, and a pending key's deadline, are compared with a model that keeps every attempt. `lost()`, the median, mean and percentiles, and which declarations are refused, have tests of their own.
+`lost()`, the median, mean and percentiles, and which declarations are refused, have tests of their own.

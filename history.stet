@@ -33,6 +33,31 @@ pub spec fn has_time_left(plan: Plan, events: [Event], now: Moment) -> Bool {
   }
 }
 
+// When the key's newest attempt began, if it has had one.
+pub spec fn newest_start(plan: Plan, events: [Event]) -> Moment? {
+  last = events.last() else return none
+  if last.name == plan.steps[0] { last.at } else { newest_start(plan, events[..events.size - 1]) }
+}
+
+// Whether a cancel came while the key's newest attempt still had time.
+pub spec fn was_canceled(plan: Plan, events: [Event]) -> Bool {
+  last = events.last() else return false
+  before = events[..events.size - 1]
+  if last.name == plan.steps[0] { return false }
+  if was_canceled(plan, before) { return true }
+
+  plan.cancels.has(last.name)
+    and newest_start(plan, before) is some(start)
+    and last.at - start <= plan.allowance
+}
+
+// Whether a key that does nothing more has time left up to and including `deadline`, and no longer.
+pub spec fn has_time_until(plan: Plan, events: [Event], now: Moment, deadline: Moment) -> Bool {
+  now <= deadline and every later: Moment {
+    if now <= later { has_time_left(plan, events, later) == (later <= deadline) }
+  }
+}
+
 // Whether `took` is the time to a key's first finish, from the latest start that led to it.
 pub spec fn finished_in(plan: Plan, events: [Event], took: Duration) -> Bool {
   last = events.last() else return false

@@ -1,6 +1,9 @@
 // How far one key has got, and how an event moves it on.
 
-import ./history { Event, ever_reached, finished_in, has_done, has_time_left }
+import ./history {
+  Event, ever_reached, finished_in, has_done, has_time_left, has_time_until, newest_start,
+  was_canceled,
+}
 import ./plan { Plan }
 
 // Where a key stands. `reached` is the most steps that any one of its attempts has done.
@@ -29,7 +32,16 @@ pub spec fn is_true_of(standing: Standing, plan: Plan, events: [Event], now: Mom
   })
     and (standing.state is :pending(_)) == has_time_left(plan, events, now)
     and (standing.state is :finished(_)) == ever_reached(plan, events, plan.steps.size - 1)
-    and if standing.state is :finished(took) { finished_in(plan, events, took) }
+    and match standing.state {
+      :finished(took) => finished_in(plan, events, took)
+      :pending(deadline) => newest_start(plan, events) is some(start)
+        and deadline == start + plan.allowance
+        and has_time_until(plan, events, now, deadline)
+      :expired => newest_start(plan, events) is some(start)
+        and now - start > plan.allowance
+        and not was_canceled(plan, events)
+      :canceled => was_canceled(plan, events)
+    }
 }
 
 // Every first step begins an attempt, but there's no need to remember them all. Of the attempts
@@ -62,6 +74,9 @@ pub spec fn Progress.is_current(self, plan: Plan, now: Moment) -> Bool {
       finished_in(plan, @events, took)
     } else {
       are_best_starts(@starts, plan, @events, now)
+        and @starts.first()
+          == if was_canceled(plan, @events) { none } else { newest_start(plan, @events) }
+        and (@reached > 0) == (newest_start(plan, @events) is not none)
     }
 }
 
@@ -174,7 +189,9 @@ fn Progress.has_time(self, plan: Plan, now: Moment) -> Bool {
 }
 
 pub fn Progress.standing(self, plan: Plan, now: Moment) -> Standing {
-  claim if @fits(plan, now) and @is_current(plan, now) { is_true_of(result, plan, @events, now) }
+  claim if @reached >= 1 and @fits(plan, now) and @is_current(plan, now) {
+    is_true_of(result, plan, @events, now)
+  }
 
   Standing { reached: @reached, state: @state(plan, now) }
 }
