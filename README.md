@@ -63,6 +63,7 @@ These hold for any steps and any feed. history.stet has the definitions that the
 - A lost key is canceled exactly when a cancel came while its newest attempt had time. Otherwise it's expired, and that attempt's allowance has run out.
 - The time that `standing` gives for a finisher runs from the latest start that led to its first finish.
 - `finish_times` has each finisher's own time, once, and no other, from the fastest to the slowest. So it has as many times as the last step's count, and is none just when that's 0.
+- `fastest()`, `slowest()` and `mean()` are the least, the greatest and the average of those times. A percentile, such as the median, is the shortest of them that at least that share of the finishers were within.
 - An event or a question is refused exactly when its time is before `latest`, and a refused event changes nothing.
 - A key holds fewer start times than there are steps.
 - No call panics: no index is out of range, no division is by zero and no count overflows.
@@ -72,4 +73,4 @@ The proofs are checked for five types of key: an Int, a Text, bytes, a tuple and
 The proof that no call panics doesn't cover running out of memory, or hashing and comparing your own type of key. It rests on the package's claims, so the guards stay in a build, and Stet doesn't accept `record` or `report` under a `must not panic` line of your own.
 
 ## What's only tested
-`lost()`, the median, mean and percentiles, and which declarations are refused, have tests of their own.
+`lost()`, and which declarations are refused, have tests of their own.

@@ -26,20 +26,45 @@ pub fn summarize(take durations: List<Duration>) -> FinishTimes? {
   FinishTimes { sorted: durations }
 }
 
-pub fn FinishTimes.fastest(self) -> Duration { @sorted[0] }
-pub fn FinishTimes.slowest(self) -> Duration { @sorted[@sorted.size - 1] }
+pub fn FinishTimes.fastest(self) -> Duration {
+  claim @sorted.has(result) and every took in @sorted { result <= took }
+
+  @sorted[0]
+}
+
+pub fn FinishTimes.slowest(self) -> Duration {
+  claim @sorted.has(result) and every took in @sorted { took <= result }
+
+  @sorted[@sorted.size - 1]
+}
 
 // Of an even number of finishers, this is the faster of the middle two.
-pub fn FinishTimes.median(self) -> Duration { @percentile(50) }
+pub fn FinishTimes.median(self) -> Duration {
+  claim @is_percentile(result, 50)
+
+  @percentile(50)
+}
 
 // The shortest finisher's time that at least `percent` of the finishers were within.
 pub fn FinishTimes.percentile(self, percent: Percent) -> Duration {
+  claim @is_percentile(result, percent)
+
   rank = (@sorted.size * percent).ceil_div(100)
   if rank == 0 { @fastest() } else { @sorted[rank - 1] }
 }
 
+// Whether `limit` is a finisher's time that covers `percent` of them, and no shorter one does.
+pub spec fn FinishTimes.is_percentile(self, limit: Duration, percent: Int) -> Bool {
+  faster = @sorted.count(took => took < limit)
+  @sorted.has(limit)
+    and @sorted.count(took => took <= limit) * 100 >= @sorted.size * percent
+    and (faster == 0 or faster * 100 < @sorted.size * percent)
+}
+
 // The average, rounded down to a microsecond.
 pub fn FinishTimes.mean(self) -> Duration {
+  claim result.micros() == @sorted.sum(took => took.micros()) / @sorted.size
+
   // A sum of Durations is clamped at 36,000 years, which a million finishers of two weeks exceed.
   var total: i128 = 0
   for took in @sorted { total += took.micros() }
