@@ -56,7 +56,8 @@ Every key that has started is remembered, so that it can't count twice. A millio
 
 ## What's proved
 These hold for any steps and any feed. history.stet has the definitions that they use, in terms of a key's events from its first start on.
-- No step's count exceeds the one before it. Those who reached a step are exactly those who reached the next, are pending there or were lost there.
+- No step's count exceeds the one before it. Those who reached a step are exactly those who reached the next, are pending there or were lost there, as `lost()` counts them. At the last step nobody is pending or lost.
+- A report has the declared steps, by name and in order.
 - A key counts once for a step if one of its attempts did all the steps up to that one, in order, in time and with no cancel in between, and otherwise not at all. So a later start can succeed after an earlier one has expired.
 - A key that hasn't finished is pending exactly when one of its attempts is neither canceled nor expired, so a key with time left is never lost.
 - A pending key's deadline is its newest start plus the allowance, and is the last moment at which it would still be pending if it did nothing more.
@@ -64,6 +65,7 @@ These hold for any steps and any feed. history.stet has the definitions that the
 - The time that `standing` gives for a finisher runs from the latest start that led to its first finish.
 - `finish_times` has each finisher's own time, once, and no other, from the fastest to the slowest. So it has as many times as the last step's count, and is none just when that's 0.
 - `fastest()`, `slowest()` and `mean()` are the least, the greatest and the average of those times. A percentile, such as the median, is the shortest of them that at least that share of the finishers were within.
+- A declaration is refused exactly when it has no steps, a negative allowance or an event that's both a step and a cancel.
 - An event or a question is refused exactly when its time is before `latest`, and a refused event changes nothing.
 - A key holds fewer start times than there are steps.
 - No call panics: no index is out of range, no division is by zero and no count overflows.
@@ -73,4 +75,4 @@ The proofs are checked for five types of key: an Int, a Text, bytes, a tuple and
 The proof that no call panics doesn't cover running out of memory, or hashing and comparing your own type of key. It rests on the package's claims, so the guards stay in a build, and Stet doesn't accept `record` or `report` under a `must not panic` line of your own.
 
 ## What's only tested
-`lost()`, and which declarations are refused, have tests of their own.
+What a refusal holds and says: which `InvalidPlan` it is, the times in an `OutOfOrder`, and the messages.

@@ -50,6 +50,8 @@ pub fn Funnel.new(
   allowance: Duration,
   take cancels: List<Text> = [],
 ) -> Funnel<K> fails InvalidPlan {
+  claim fails
+    == (old steps.is_empty() or allowance < 0s or (old steps).any(step => (old cancels).has(step)))
   claim if succeeds { result.latest is none and result.participants.is_empty() }
   claim if succeeds {
     result.plan.steps == old steps
@@ -106,6 +108,10 @@ pub fn Funnel.report(self, now: Moment) -> Report fails OutOfOrder {
   claim if succeeds {
     standings = @participants.values().map(participant => participant.standing(@plan, now))
     report.are_counts_of(result.steps, standings) and result.times_finishers(standings)
+  }
+
+  claim if succeeds {
+    every step, count in result.steps { count.name == @plan.steps[step] }
   }
 
   claim if succeeds { result.has_time_for_each_finisher() }

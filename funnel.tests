@@ -36,10 +36,15 @@ test "an event from the past is refused, and changes nothing" {
   expect orders.latest == minute(5)
 }
 
+test "a refusal gives both times" {
+  expect "{OutOfOrder { at: minute(4), latest: minute(5) }}"
+    == "1970-01-01T00:04:00.000Z is before the funnel's latest event, at 1970-01-01T00:05:00.000Z"
+}
+
 test "a question about the past is refused, and one about the future holds up no event" {
   var orders = checkout()
   orders.record("ann", "cart", minute(5))
-  expect orders.standing("ann", minute(4)) fails OutOfOrder { .. }
+  expect orders.standing("ann", minute(4)) fails OutOfOrder { at: minute(4), latest: minute(5) }
   expect orders.standing("ann", minute(99))?.state == :expired
   orders.record("ann", "pay", minute(6))
   expect orders.standing("ann", minute(6))?.reached == 2

@@ -20,13 +20,15 @@ pub fn StepCount.lost(self) -> Int { @expired + @canceled }
 // none until somebody has finished.
 pub data Report { steps: List<StepCount>, finish_times: FinishTimes? }
 
-// No step's count exceeds the one before it, and nobody goes missing between two steps.
+// No step's count exceeds the one before it, and nobody goes missing between two steps. Nobody is
+// pending or lost at the last.
 pub spec fn Report.adds_up(self) -> Bool {
-  every step in 1..@steps.size {
+  (every step in 1..@steps.size {
     before = @steps[step - 1]
     @steps[step].reached <= before.reached
       and before.reached == @steps[step].reached + before.pending + before.expired + before.canceled
-  }
+      and before.reached == @steps[step].reached + before.pending + before.lost()
+  }) and if @steps.last() is some(last) { last.pending == 0 and last.lost() == 0 }
 }
 
 // Whether `counts` has each of `standings` once for each step that it reached, and once for how it
