@@ -67,7 +67,7 @@ These hold for any steps and any feed. history.stet has the definitions that the
 - `fastest()`, `slowest()` and `mean()` are the least, the greatest and the average of those times. A percentile, such as the median, is the shortest of them that at least that share of the finishers were within.
 - A declaration is refused exactly when it has no steps, a negative allowance or an event that's both a step and a cancel.
 - An event or a question is refused exactly when its time is before `latest`, and a refused event changes nothing.
-- A key holds fewer start times than there are steps.
+- A key holds fewer start times than there are steps. Besides those, an event changes only its key's count of steps, its finish time and `latest`.
 - No call panics: no index is out of range, no division is by zero and no count overflows.
 
 The proofs are checked for five types of key: an Int, a Text, bytes, a tuple and a record (proved.stet).
@@ -75,4 +75,5 @@ The proofs are checked for five types of key: an Int, a Text, bytes, a tuple and
 The proof that no call panics doesn't cover running out of memory, or hashing and comparing your own type of key. It rests on the package's claims, so the guards stay in a build, and Stet doesn't accept `record` or `report` under a `must not panic` line of your own.
 
 ## What's only tested
-What a refusal holds and says: which `InvalidPlan` it is, the times in an `OutOfOrder`, and the messages.
+- Memory in bytes. A key's later events allocate nothing once it has been as far as it goes (tests/memory.tests). In a built program, five million events for one key take under 2 MB, and a million keys under 160 MB (test/large.stet).
+- What a refusal holds and says: which `InvalidPlan` it is, the times in an `OutOfOrder`, and the messages.

@@ -67,7 +67,10 @@ pub fn Funnel.new(
 pub fn Funnel.record(edit self, key: K, event: Str, at: Moment) fails OutOfOrder {
   claim fails == (old @latest is some(latest) and at < latest)
   claim if fails { identical(self, old self) } else { @latest == at }
-  claim identical(@plan, old @plan)
+
+  // Nothing else changes, so neither the plan nor a field that's added later can grow with the
+  // feed.
+  claim identical(self, Funnel { ..old self, participants: @participants, latest: @latest })
 
   // From a key's first start on, each of its events is added to its own history and to no other.
   claim if succeeds {

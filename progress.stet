@@ -127,6 +127,16 @@ pub fn Progress.record(edit self, plan: Plan, event: Str, at: Moment) {
   claim @reached >= old @reached
   claim if event == plan.steps[0] { @reached >= 1 }
 
+  // Nothing else changes, and `fits` limits the starts. These are all the fields there are, so the
+  // prover calls this claim empty. It's here to refuse a new field that grows with the events.
+  claim identical(self, Progress {
+    ..old self,
+    starts: @starts,
+    reached: @reached,
+    took: @took,
+    events: @events,
+  })
+
   @events = proof_only(@events + [Event { name: event, at }])
   if @took is not none { return }
 

@@ -1,6 +1,8 @@
-// Runs a built funnel at size: a million orders, and one order with five million events.
+// Runs a built funnel at size: a million orders, and one order with five million events. It
+// checks their answers, and the memory that they take.
 
 import funnel { Funnel }
+import unix { Process }
 
 const order_count = 1_000_000
 
@@ -34,14 +36,35 @@ fn one_busy_order() -> Bool {
   orders.standing(1, end)?.state == :finished(2s)
 }
 
+// The most memory that this process has held so far.
+fn peak_bytes() -> Int {
+  :ok(_, _, peak) =
+    Process.resource_usage() else panic("the system didn't report the memory in use")
+  peak
+}
+
 fn main() -> u8 {
+  // The busy order goes first, since the million would hide its peak.
+  baseline = peak_bytes()
+  if not one_busy_order() {
+    Log.line("the busy order wasn't timed from its latest start")
+    return 1
+  }
+
+  // It needs next to nothing, and one byte for each event would be more than twice this limit.
+  if peak_bytes() - baseline > 2_000_000 {
+    Log.line("the busy order took {peak_bytes() - baseline} bytes")
+    return 1
+  }
+
   if not many_orders() {
     Log.line("the report on a million orders is wrong")
     return 1
   }
 
-  if not one_busy_order() {
-    Log.line("the busy order wasn't timed from its latest start")
+  // The README gives about 115 MB.
+  if peak_bytes() - baseline > 160 * order_count {
+    Log.line("a million orders took {peak_bytes() - baseline} bytes")
     return 1
   }
 

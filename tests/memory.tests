@@ -1,0 +1,36 @@
+// Checks that a funnel's memory depends on its keys and steps, and not on how many events it's fed.
+
+import funnel { Funnel }
+import sim
+import ../helpers { minute }
+
+// Feeds in a story such as "cart pay" for one key, `times` times over, with a minute between
+// events.
+fn bytes_to_feed(edit orders: Funnel<Text>, key: Text, story: Str, times: Int) -> Int {
+  events = story.words().list()
+  sim.bytes_allocated(() => {
+    for _ in 0..times {
+      for event in events {
+        orders.record(key, event, (orders.latest else minute(0)) + 1m)
+      }
+    }
+  })
+}
+
+test "a key's later events take no more memory, whatever becomes of its attempts" {
+  story = each(
+    "cart",                                               // It keeps starting.
+    "cart pay",                                           // It keeps getting partway.
+    "cart pay quit quit",                                 // It's canceled.
+    "cart browse browse browse browse pay quit deliver",  // It expires, and goes on too late.
+    "cart pay deliver",                                   // It has finished.
+  )
+  var orders = Funnel<Text>.new(["cart", "pay", "deliver"], 3m, cancels: ["quit"])
+  expect bytes_to_feed(edit orders, "ann", story, 1) > 0
+  expect bytes_to_feed(edit orders, "ann", story, 1000) == 0
+}
+
+test "the events of a key that never starts take no memory" {
+  var orders = Funnel<Text>.new(["cart", "pay", "deliver"], 3m, cancels: ["quit"])
+  expect bytes_to_feed(edit orders, "ann", "pay deliver quit browse", 1000) == 0
+}
