@@ -17,3 +17,6 @@ SPEC.md is silent on these. Each has the answer that the package gives today.
 5. Nobody goes missing: a key that reached a step either reached the next, is pending there or was lost there.
 6. An event that's out of time order is refused, and changes nothing.
 7. For each key, the funnel keeps at most one timestamp per step, however many events it's fed.
+8. A report's finish times are each finisher's own, once, from the fastest to the slowest.
+9. A pending key's deadline, and whether a lost key expired or was canceled, come from its newest attempt.
+10. No feed makes a call panic.

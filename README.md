@@ -60,20 +60,24 @@ These hold for any steps and any feed. history.stet has the definitions that the
 - A report has the declared steps, by name and in order.
 - A key counts once for a step if one of its attempts did all the steps up to that one, in order, in time and with no cancel in between, and otherwise not at all. So a later start can succeed after an earlier one has expired.
 - A key that hasn't finished is pending exactly when one of its attempts is neither canceled nor expired, so a key with time left is never lost.
-- A pending key's deadline is its newest start plus the allowance, and is the last moment at which it would still be pending if it did nothing more.
+- A pending key's deadline is its newest start plus the allowance, or the last Moment if that's sooner. It's the latest time at which the key would still be pending if it did nothing more.
 - A lost key is canceled exactly when a cancel came while its newest attempt had time. Otherwise it's expired, and that attempt's allowance has run out.
 - The time that `standing` gives for a finisher runs from the latest start that led to its first finish.
 - `finish_times` has each finisher's own time, once, and no other, from the fastest to the slowest. So it has as many times as the last step's count, and is none just when that's 0.
-- `fastest()`, `slowest()` and `mean()` are the least, the greatest and the average of those times. A percentile, such as the median, is the shortest of them that at least that share of the finishers were within.
+- `fastest()`, `slowest()` and `mean()` are the least, the greatest and the average of those times, to the microsecond below. A percentile, such as the median, is the shortest of them that at least that share of the finishers were within.
 - A declaration is refused exactly when it has no steps, a negative allowance or an event that's both a step and a cancel.
 - An event or a question is refused exactly when its time is before `latest`, and a refused event changes nothing.
 - A key holds fewer start times than there are steps. Besides those, an event changes only its key's count of steps, its finish time and `latest`.
 - No call panics: no index is out of range, no division is by zero and no count overflows.
 
-The proofs are checked for five types of key: an Int, a Text, bytes, a tuple and a record (proved.stet).
-
-The proof that no call panics doesn't cover running out of memory, or hashing and comparing your own type of key. It rests on the package's claims, so the guards stay in a build, and Stet doesn't accept `record` or `report` under a `must not panic` line of your own.
+### Where the proofs stop
+- They're checked for five types of key: an Int, a Text, bytes, a tuple and a record (proved.stet). Your own release proves again, for your type, the claims that it depends on.
+- They take the feed as it's given. Nothing shows that it's complete, or that its times are right.
+- The proof that no call panics doesn't cover running out of memory, or hashing and comparing your own type of key. It rests on the package's claims, so some guards stay in a build, and Stet doesn't accept `record` or `report` under a `must not panic` line of your own.
+- A `percent` outside 0 to 100 is the caller's mistake. Where your code isn't proved to keep it in range, that's checked at run time, and panics.
 
 ## What's only tested
 - Memory in bytes. A key's later events allocate nothing once it has been as far as it goes (tests/memory.tests). In a built program, five million events for one key take under 2 MB, and a million keys under 160 MB (test/large.stet).
 - What a refusal holds and says: which `InvalidPlan` it is, the times in an `OutOfOrder`, and the messages.
+- That the definitions in history.stet mean what this page says. The package is compared with a separate model that keeps every attempt (tests/model.tests).
+- That another project can use the package. test/user.sh adds it to a new one with no warning of unproved guards, and releases and runs the example above and a program with six kinds of key.
