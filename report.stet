@@ -67,7 +67,13 @@ pub fn tally(steps: [Text], standings: [Standing]) -> Report {
   claim if steps.size > 0 { result.has_time_for_each_finisher() }
 
   var counts = steps.map(name => StepCount { name })
-  for standing in standings { count_key(edit counts, standing) }
+  for done, standing in standings {
+    // The prover can find these, but only by a long search, which each user's release would repeat.
+    invariant counts.size == steps.size
+    invariant are_counts_of(counts, standings[..done])
+
+    count_key(edit counts, standing)
+  }
 
   durations = standings.filter_map(standing => standing.took())
 
