@@ -69,3 +69,22 @@ for _ in 1 2 3 4 5 6; do echo "2 5s 5s 5s"; done > ../expected
 stet release
 out/main > ../printed
 diff ../expected ../printed
+
+# A program that rules out every panic can still feed a funnel and read its report.
+cat > src/main.stet <<'END'
+must not panic
+
+import acme/funnel { Funnel }
+
+fn main() {
+  var orders = Funnel<Text>.new(["cart", "payment"], 1h)
+  now = Moment.epoch() + 5s
+  orders.record("A-1", "cart", Moment.epoch())
+  orders.record("A-1", "payment", now)
+
+  times = orders.report(now).finish_times else return
+  Console.print("{times.median()}")
+}
+END
+stet release
+test "$(out/main)" = 5s
