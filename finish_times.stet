@@ -3,8 +3,7 @@
 pub type Percent = Int where 0 <= it <= 100
 
 // There's one duration for each finisher, from the fastest to the slowest.
-pub type FinishTimes { pub readonly sorted: List<Duration> }
-  claim @sorted.size > 0
+pub type FinishTimes { pub readonly sorted: List<Duration> } where sorted.size > 0
   claim every i, took in @sorted {
     every faster in 0..i { @sorted[faster] <= took }
   }

@@ -163,7 +163,7 @@ fn advance(edit starts: List<Moment>, plan: Plan, event: Str, at: Moment) {
   claim every step, start in starts { start == start_after(old starts, step, plan, event, at) }
 
   // Going backward keeps one event from doing two steps in a row that have the same name.
-  for step in reverse 0..starts.size + 1 {
+  for step, name in reverse plan.steps.first_items(starts.size + 1) {
     invariant starts.size
       == old starts.size
         + Int(step <= old starts.size and moves(old starts, old starts.size, plan, event, at))
@@ -171,7 +171,7 @@ fn advance(edit starts: List<Moment>, plan: Plan, event: Str, at: Moment) {
       kept == if i < step { (old starts)[i] } else { start_after(old starts, i, plan, event, at) }
     }
 
-    if plan.steps[step] != event { continue }
+    if name != event { continue }
 
     start = if step == 0 { at } else { starts[step - 1] }
     if not plan.has_time(start, at) { continue }

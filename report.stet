@@ -68,6 +68,9 @@ pub fn tally(steps: [Text], standings: [Standing]) -> Report {
 
   var counts = steps.map(name => StepCount { name })
   for done, standing in standings {
+    // No list of keys is long enough to overflow a count.
+    invariant counts.all(count => count.is_within(done))
+
     // The prover can find these, but only by a long search, which each user's release would repeat.
     invariant counts.size == steps.size
     invariant are_counts_of(counts, standings[..done])
@@ -83,14 +86,15 @@ pub fn tally(steps: [Text], standings: [Standing]) -> Report {
   Report { steps: counts, finish_times: finish_times.summarize(durations) }
 }
 
-// Whether one more key can be counted. It always can, since no list of keys is that long.
-spec fn StepCount.has_room(self) -> Bool {
-  [@reached, @pending, @expired, @canceled].all(count => count < Size.largest())
+fn StepCount.is_within(self, limit: Int) -> Bool {
+  @reached <= limit and @pending <= limit and @expired <= limit and @canceled <= limit
 }
 
+// Whether one more key can be counted.
+fn StepCount.has_room(self) -> Bool { @is_within(Size.largest() - 1) }
+
 fn count_key(edit counts: [StepCount], standing: Standing) {
-  proved require standing.fits(counts.size)
-  proved require every count in counts { count.has_room() }
+  require counts.all(count => count.has_room())
 
   claim every step, count in counts {
     before = (old counts)[step]
@@ -102,13 +106,19 @@ fn count_key(edit counts: [StepCount], standing: Standing) {
       and count.canceled == before.canceled + Int(is_furthest and standing.state is :canceled)
   }
 
-  for step in 0..standing.reached { counts[step].reached += 1 }
+  for step, edit count in counts {
+    invariant every later in step..counts.size { counts[later].has_room() }
 
-  edit furthest = counts[standing.reached - 1]
-  match standing.state {
-    :finished(_) => {}
-    :pending(_) => furthest.pending += 1
-    :expired => furthest.expired += 1
-    :canceled => furthest.canceled += 1
+    if step == standing.reached { break }
+
+    count.reached += 1
+    if step + 1 < standing.reached { continue }
+
+    match standing.state {
+      :finished(_) => {}
+      :pending(_) => count.pending += 1
+      :expired => count.expired += 1
+      :canceled => count.canceled += 1
+    }
   }
 }
