@@ -88,3 +88,16 @@ fn main() {
 END
 stet release
 test "$(out/main)" = 5s
+
+# A type of key may have a single value, as when a program follows just one participant.
+cat > src/main.stet <<'END'
+import acme/funnel { Funnel }
+
+fn main() {
+  var rollout = Funnel<()>.new(["build", "ship"], 1h)
+  rollout.record((), "build", Moment.epoch())
+  Console.print("{rollout.report(Moment.epoch()).steps.map(step => step.reached)}")
+}
+END
+stet release
+test "$(out/main)" = "[1, 0]"
