@@ -23,9 +23,13 @@ readme_block() {
 # The README's example prints what the README says it does.
 readme_block stet > src/main.stet
 readme_block text > ../expected
-stet release
+stet release > ../released 2>&1 || { cat ../released; exit 1; }
 out/main > ../printed
 diff ../expected ../printed
+
+# It makes no claim, so its release has none to prove. If the package left it one, as a
+# `proved require` does, that proof could fail for some type of key.
+if grep '^Proved' ../released; then exit 1; fi
 
 # Each call can be released for each kind of key, even with a claim that relies on the package's.
 cat > src/main.stet <<'END'
