@@ -71,7 +71,7 @@ These hold for any steps and any feed. history.stet has the definitions that the
 - No call panics: no index is out of range, no division is by zero and no count overflows.
 
 ### Where the proofs stop
-- They're checked for five types of key: an Int, a Text, bytes, a tuple and a record (proved.stet). Your own release proves again, for your type, the claims that it depends on.
+- They're checked for five types of key: an Int, a Text, bytes, a tuple and a record (proved.stet). If a claim of yours relies on them, your release proves them again for your type. That proof fails for `()` and for a variant with one empty case, which otherwise work as keys.
 - They take the feed as it's given. Nothing shows that it's complete, or that its times are right.
 - The proof that no call panics doesn't cover running out of memory, or hashing and comparing your own type of key.
 - A `percent` outside 0 to 100 is the caller's mistake. Where your code isn't proved to keep it in range, that's checked at run time, and panics.
@@ -80,4 +80,4 @@ These hold for any steps and any feed. history.stet has the definitions that the
 - Memory in bytes. A key's later events allocate nothing once it has been as far as it goes (tests/memory.tests). In a built program, five million events for one key take under 2 MB, and a million keys under 160 MB (test/large.stet).
 - What a refusal holds and says: which `InvalidPlan` it is, the times in an `OutOfOrder`, and the messages.
 - That the definitions in history.stet mean what this page says. The package is compared with a separate model that keeps every attempt (tests/model.tests).
-- That another project can use the package. test/user.sh adds it to a new one with no warning of unproved guards, and releases and runs the example above, a program with six kinds of key and one under `must not panic`. test/guards.sh checks that no call has a guard that such a line could reject.
+- That another project can use the package. test/user.sh adds it to a new one with no warning of unproved guards, and releases and runs the example above, programs with seven kinds of key, and one under `must not panic`. test/guards.sh checks that no call has a guard that such a line could reject.

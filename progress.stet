@@ -120,12 +120,13 @@ pub fn Progress.new() -> Progress {
 
 // Applies one of the key's events, which have to come in time order.
 pub fn Progress.record(edit self, plan: Plan, event: Str, at: Moment) {
-  proved require @fits(plan, at) and @is_current(plan, at)
+  claim if (old self).fits(plan, at) and (old self).is_current(plan, at) {
+    @fits(plan, at) and @is_current(plan, at)
+  }
 
-  claim @fits(plan, at) and @is_current(plan, at)
   claim @events == old @events + [Event { name: event, at }]
   claim @reached >= old @reached
-  claim if event == plan.steps[0] { @reached >= 1 }
+  claim if (old self).fits(plan, at) and event == plan.steps[0] { @reached >= 1 }
 
   // Nothing else changes, and `fits` limits the starts. These are all the fields there are, so the
   // prover calls this claim empty. It's here to refuse a new field that grows with the events.
@@ -157,8 +158,6 @@ pub fn Progress.record(edit self, plan: Plan, event: Str, at: Moment) {
 
 // Hands each start that has time left on to its next step, if the event is that step.
 fn advance(edit starts: List<Moment>, plan: Plan, event: Str, at: Moment) {
-  proved require starts.size < plan.steps.size
-
   claim starts.size == old starts.size + Int(moves(old starts, old starts.size, plan, event, at))
   claim every step, start in starts { start == start_after(old starts, step, plan, event, at) }
 

@@ -1,7 +1,7 @@
 // This file is only here for its proofs, and the package's users can't import it.
 //
-// A generic function is proved just for the types that it's called with, and a user's release
-// proves it again for theirs. These calls make sure that the common kinds of key get through.
+// A generic function is proved just for the types that it's called with, and a user whose claims
+// rely on it proves it again for theirs. These calls make sure that the common keys get through.
 
 import ./funnel { Funnel }
 

@@ -57,21 +57,21 @@ pub spec fn Report.has_time_for_each_finisher(self) -> Bool {
 }
 
 pub fn tally(steps: [Text], standings: [Standing]) -> Report {
-  proved require every standing in standings { standing.fits(steps.size) }
+  spec all_fit = every standing in standings { standing.fits(steps.size) }
 
   claim result.steps.size == steps.size
   claim every step, count in result.steps { count.name == steps[step] }
   claim are_counts_of(result.steps, standings)
-  claim result.adds_up()
+  claim if all_fit { result.adds_up() }
   claim result.times_finishers(standings)
-  claim if steps.size > 0 { result.has_time_for_each_finisher() }
+  claim if all_fit and steps.size > 0 { result.has_time_for_each_finisher() }
 
   var counts = steps.map(name => StepCount { name })
   for done, standing in standings {
     // No list of keys is long enough to overflow a count.
     invariant counts.all(count => count.is_within(done))
 
-    // The prover can find these, but only by a long search, which each user's release would repeat.
+    // The prover can find these, but only by a long search, which a user's release may repeat.
     invariant counts.size == steps.size
     invariant are_counts_of(counts, standings[..done])
 
@@ -81,7 +81,9 @@ pub fn tally(steps: [Text], standings: [Standing]) -> Report {
   durations = standings.filter_map(standing => standing.took())
 
   // Without this step, the proof that each finisher has a time takes a long search.
-  prove durations.size == standings.count(key => key.reached > steps.size - 1)
+  prove if all_fit {
+    durations.size == standings.count(key => key.reached > steps.size - 1)
+  }
 
   Report { steps: counts, finish_times: finish_times.summarize(durations) }
 }

@@ -1,6 +1,6 @@
 #!/bin/sh
 # Adds the package to a separate project, and releases and runs programs there as a user would.
-# A user's release proves the package again for the user's own types, so it can fail where the
+# A user's release checks the package again for the user's own types, so it can fail where the
 # package's own passes.
 set -eu
 
