@@ -27,9 +27,10 @@ pub spec fn Standing.fits(self, step_count: Int) -> Bool {
 
 // Whether this is what all of a key's `events` say of it at `now`.
 pub spec fn is_true_of(standing: Standing, plan: Plan, events: [Event], now: Moment) -> Bool {
-  (every step in 0..plan.steps.size {
-    (step < standing.reached) == ever_reached(plan, events, step)
-  })
+  standing.fits(plan.steps.size)
+    and (every step in 0..plan.steps.size {
+      (step < standing.reached) == ever_reached(plan, events, step)
+    })
     and (standing.state is :pending(_)) == has_time_left(plan, events, now)
     and (standing.state is :finished(_)) == ever_reached(plan, events, plan.steps.size - 1)
     and match standing.state {
