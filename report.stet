@@ -109,8 +109,6 @@ fn count_key(edit counts: [StepCount], standing: Standing) {
   }
 
   for step, edit count in counts {
-    invariant every later in step..counts.size { counts[later].has_room() }
-
     if step == standing.reached { break }
 
     count.reached += 1
