@@ -39,16 +39,31 @@ pub spec fn newest_start(plan: Plan, events: [Event]) -> Moment? {
   if last.name == plan.steps[0] { last.at } else { newest_start(plan, events[..events.size - 1]) }
 }
 
-// Whether a cancel came while the key's newest attempt still had time.
-pub spec fn was_canceled(plan: Plan, events: [Event]) -> Bool {
+// Whether, of the attempts that did `step`, the one that began last was canceled with time left.
+pub spec fn was_canceled(plan: Plan, events: [Event], step: Int) -> Bool {
   last = events.last() else return false
   before = events[..events.size - 1]
-  if last.name == plan.steps[0] { return false }
-  if was_canceled(plan, before) { return true }
 
-  plan.cancels.has(last.name)
-    and newest_start(plan, before) is some(start)
-    and last.at - start <= plan.allowance
+  // A cancel ends every attempt, so one that's had none began after all those that have.
+  if any start: Moment { has_done(plan, events, start, step) } { return false }
+  if was_canceled(plan, before, step) { return true }
+
+  plan.cancels.has(last.name) and any start: Moment {
+    has_done(plan, before, start, step) and last.at - start <= plan.allowance
+  }
+}
+
+// Whether, of the attempts that did `step`, the one that began last ran out of time before `now`,
+// and before any cancel ended it.
+pub spec fn has_expired(plan: Plan, events: [Event], step: Int, now: Moment) -> Bool {
+  last = events.last() else return false
+  if not any start: Moment { has_done(plan, events, start, step) } {
+    return has_expired(plan, events[..events.size - 1], step, last.at)
+  }
+
+  every start: Moment {
+    if has_done(plan, events, start, step) { now - start > plan.allowance }
+  }
 }
 
 // Whether a key that does nothing more has time left up to and including `deadline`, and no longer.

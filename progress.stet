@@ -1,8 +1,8 @@
 // How far one key has got, and how an event moves it on.
 
 import ./history {
-  Event, ever_reached, finished_in, has_done, has_time_left, has_time_until, newest_start,
-  was_canceled,
+  Event, ever_reached, finished_in, has_done, has_expired, has_time_left, has_time_until,
+  newest_start, was_canceled,
 }
 import ./plan { Plan }
 
@@ -38,10 +38,11 @@ pub spec fn is_true_of(standing: Standing, plan: Plan, events: [Event], now: Mom
       :pending(deadline) => newest_start(plan, events) is some(start)
         and deadline == start + plan.allowance
         and has_time_until(plan, events, now, deadline)
-      :expired => newest_start(plan, events) is some(start)
-        and now - start > plan.allowance
-        and not was_canceled(plan, events)
-      :canceled => was_canceled(plan, events)
+      // The reason for a loss is about the step that the key is shown at.
+      :expired => has_expired(plan, events, standing.reached - 1, now)
+        and not was_canceled(plan, events, standing.reached - 1)
+      :canceled => was_canceled(plan, events, standing.reached - 1)
+        and not has_expired(plan, events, standing.reached - 1, now)
     }
 }
 
@@ -76,7 +77,7 @@ pub spec fn Progress.is_current(self, plan: Plan, now: Moment) -> Bool {
     } else {
       are_best_starts(@starts, plan, @events, now)
         and @starts.first()
-          == if was_canceled(plan, @events) { none } else { newest_start(plan, @events) }
+          == if was_canceled(plan, @events, 0) { none } else { newest_start(plan, @events) }
         and (@reached > 0) == (newest_start(plan, @events) is not none)
     }
 }

@@ -24,30 +24,30 @@ fn follow(rules: Rules, events: [Event]) -> (List<Int>, Bool) {
 }
 
 fn model_standing(rules: Rules, events: [Event], now: Moment) -> Standing? {
-  var reached = 0, state: State? = none, finishes = List<(Int, Duration)>()
+  var reached = 0, loss: State? = none, pending: State? = none, finishes = List<(Int, Duration)>()
   for first, start in events {
     if start.name != rules.steps[0] { continue }
 
     (done, is_canceled) = follow(rules, events[first..])
-    reached = max(reached, done.size)
+
+    // The furthest attempt did the most steps, and of several such, it began last.
+    if done.size >= reached {
+      reached = done.size
+      loss = if is_canceled { :canceled } else { :expired }
+    }
+
     if done.size == rules.steps.size {
       last = first + done[done.size - 1]
       finishes.push((last, events[last].at - start.at))
     }
 
     deadline = start.at + rules.allowance
-    state = if is_canceled {
-      :canceled
-    } else if now <= deadline {
-      :pending(deadline)
-    } else {
-      :expired
-    }
+    if not is_canceled and now <= deadline { pending = :pending(deadline) }
   }
 
   // The first finish counts, and of the attempts that share it, the shortest.
-  if finishes.min() is some((_, took)) { state = :finished(took) }
-  Standing { reached, state: try state }
+  if finishes.min() is some((_, took)) { return Standing { reached, state: :finished(took) } }
+  Standing { reached, state: try (pending else loss) }
 }
 
 fn expect_agreement(subject: Funnel<Int>, rules: Rules, log: [Event], now: Moment) {
