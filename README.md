@@ -49,7 +49,8 @@ demo/main.stet is a longer example, with a refund and a second attempt.
 - Each first step begins an attempt, which has the allowance to do the rest in order. The deadline itself is in time. Events at the same time count in the order they were fed.
 - A step's name may be repeated, and one event does one step of an attempt. An event that's neither a step nor a cancel is ignored, even if it's only misspelled.
 - A cancel ends all of the key's attempts. The key keeps the steps that it reached, and may start again.
-- A key that hasn't finished is pending while any attempt has time left. Otherwise it's lost, as expired or canceled, by how its newest attempt ended. Either way it's shown at the furthest step that it ever reached.
+- A key that hasn't finished is pending while any attempt has time left. Otherwise it's lost. Either way it's shown at the furthest step that it ever reached.
+- A lost key's reason comes from its furthest attempt, which is the one that did the most steps, and of several such, the one that began last. The key is canceled if a cancel came while that attempt had time, and otherwise it's expired. So an order that's paid, refunded and then left in a new cart is canceled after payment.
 - A key finishes once, and is timed from the latest start that led to that finish.
 
 Every key that has started is remembered, so that it can't count twice. A million Int keys in a funnel of three steps took about 115 MB and under half a second, with their report. A funnel lives in memory, and can't be saved.
@@ -61,13 +62,13 @@ These hold for any steps and any feed. history.stet has the definitions that the
 - A key counts once for a step if one of its attempts did all the steps up to that one, in order, in time and with no cancel in between, and otherwise not at all. So a later start can succeed after an earlier one has expired.
 - A key that hasn't finished is pending exactly when one of its attempts is neither canceled nor expired, so a key with time left is never lost.
 - A pending key's deadline is its newest start plus the allowance, or the last Moment if that's sooner. It's the latest time at which the key would still be pending if it did nothing more.
-- A lost key is canceled exactly when a cancel came while its newest attempt had time. Otherwise it's expired, and that attempt's allowance has run out.
+- A lost key's step and its reason describe the same attempt: the last to begin of those that did that step. The key is canceled exactly when a cancel came while that attempt had time. Otherwise it's expired, and that attempt's allowance has run out.
 - The time that `standing` gives for a finisher runs from the latest start that led to its first finish.
 - `finish_times` has each finisher's own time, once, and no other, from the fastest to the slowest. So it has as many times as the last step's count, and is none just when that's 0.
 - `fastest()`, `slowest()` and `mean()` are the least, the greatest and the average of those times, to the microsecond below. A percentile, such as the median, is the shortest of them that at least that share of the finishers were within.
 - A declaration is refused exactly when it has no steps, a negative allowance or an event that's both a step and a cancel.
 - An event or a question is refused exactly when its time is before `latest`, and a refused event changes nothing.
-- A key holds fewer start times than there are steps. Besides those, an event changes only its key's count of steps, its finish time and `latest`.
+- A key holds fewer start times than there are steps. Besides those, an event changes only its key's count of steps, whether its furthest attempt was canceled, its finish time and `latest`.
 - No call panics: no index is out of range, no division is by zero and no count overflows.
 
 ### Where the proofs stop

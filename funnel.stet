@@ -40,7 +40,7 @@ pub type Funnel<K: Key + Copy + Owned> {
     participant.reached >= 1
       and @latest is some(latest)
       and participant.fits(@plan, latest)
-      and participant.is_current(@plan, latest)
+      and participant.is_current(@plan)
   }
 
 // `steps` names the events that a participant has to do, in order, and a name may be repeated. An
@@ -101,6 +101,9 @@ pub fn Funnel.record(edit self, key: K, event: Str, at: Moment) fails OutOfOrder
 // at every key, and changes nothing.
 pub fn Funnel.report(self, now: Moment) -> Report fails OutOfOrder {
   claim fails == (@latest is some(latest) and now < latest)
+
+  // This holds whatever the body does, so the prover calls it empty. It's what ties the standings
+  // that are counted below to the keys' events.
   claim if succeeds {
     every _, participant in @participants {
       is_true_of(participant.standing(@plan, now), @plan, participant.events, now)

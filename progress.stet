@@ -6,14 +6,15 @@ import ./history {
 }
 import ./plan { Plan }
 
-// Where a key stands. `reached` is the most steps that any one of its attempts has done.
+// Where a key stands. `reached` is the most steps that any one of its attempts has done, and its
+// furthest attempt is the last to begin of those that did so many.
 pub data Standing { reached: Size, state: State }
 
 pub type State =
   | finished(Duration)  // It did every step, and took this long.
   | pending(Moment)     // Its newest attempt has time up to and including this deadline.
-  | expired             // It's lost, because its newest attempt ran out of time.
-  | canceled            // It's lost, because its newest attempt was canceled with time left.
+  | expired             // It's lost, and its furthest attempt ran out of time.
+  | canceled            // It's lost, and its furthest attempt was canceled with time left.
 
 // How long the key took, if it has finished.
 pub fn Standing.took(self) -> Duration? {
@@ -54,6 +55,8 @@ pub type Progress {
   starts: List<Moment> = [],
   // This outlasts the attempt that earned it.
   pub readonly reached: Size = 0,
+  // Whether a cancel came while the furthest attempt had time.
+  is_furthest_canceled: Bool = false,
   took: Duration? = none,
   // The key's events, for the claims to speak of. They aren't there at run time.
   pub readonly events: ProofOnly<List<Event>> = proof_only([]),
@@ -67,40 +70,33 @@ pub spec fn Progress.fits(self, plan: Plan, now: Moment) -> Bool {
     and is_newest_first(@starts, now)
 }
 
-// Whether this has all that still matters at `now` of the key's events.
-pub spec fn Progress.is_current(self, plan: Plan, now: Moment) -> Bool {
+// Whether this has all that still matters of the key's events.
+pub spec fn Progress.is_current(self, plan: Plan) -> Bool {
   opaque
 
   (every step in 0..plan.steps.size { (step < @reached) == ever_reached(plan, @events, step) })
     and if @took is some(took) {
       finished_in(plan, @events, took)
     } else {
-      are_best_starts(@starts, plan, @events, now)
-        and @starts.first()
-          == if was_canceled(plan, @events, 0) { none } else { newest_start(plan, @events) }
-        and (@reached > 0) == (newest_start(plan, @events) is not none)
+      are_best_starts(@starts, plan, @events)
+        and (if @starts.first() is some(start) { start == newest_start(plan, @events) })
+        and if @starts.size == @reached {
+          not @is_furthest_canceled
+        } else {
+          @is_furthest_canceled == was_canceled(plan, @events, @reached - 1)
+            and every later: Moment {
+              @is_furthest_canceled != has_expired(plan, @events, @reached - 1, later)
+            }
+        }
     }
 }
 
-// Waiting only takes time from attempts, so nothing that was dropped comes to matter again.
-pub proof fn time_can_pass(progress: Progress, plan: Plan, from: Moment, to: Moment) {
-  about progress.is_current(plan, from), progress.is_current(plan, to)
-
-  require from <= to and progress.is_current(plan, from)
-
-  claim progress.is_current(plan, to)
-}
-
-// Of the starts with time left, each one that's kept is real, and none that was dropped is better.
-spec fn are_best_starts(starts: [Moment], plan: Plan, events: [Event], now: Moment) -> Bool {
-  (every step, start in starts {
-    if now - start <= plan.allowance { has_done(plan, events, start, step) }
-  })
+// Each start that's kept is real, and none that was dropped is better.
+spec fn are_best_starts(starts: [Moment], plan: Plan, events: [Event]) -> Bool {
+  (every step, start in starts { has_done(plan, events, start, step) })
     and every step in 0..plan.steps.size {
       every start: Moment {
-        if now - start <= plan.allowance and has_done(plan, events, start, step) {
-          step < starts.size and start <= starts[step]
-        }
+        if has_done(plan, events, start, step) { step < starts.size and start <= starts[step] }
       }
     }
 }
@@ -113,17 +109,15 @@ spec fn is_newest_first(starts: [Moment], now: Moment) -> Bool {
 
 // The progress of a key that hasn't started.
 pub fn Progress.new() -> Progress {
-  claim every plan: Plan {
-    every now: Moment { result.is_current(plan, now) }
-  }
+  claim every plan: Plan { result.is_current(plan) }
 
   Progress {}
 }
 
 // Applies one of the key's events, which have to come in time order.
 pub fn Progress.record(edit self, plan: Plan, event: Str, at: Moment) {
-  claim if (old self).fits(plan, at) and (old self).is_current(plan, at) {
-    @fits(plan, at) and @is_current(plan, at)
+  claim if (old self).fits(plan, at) and (old self).is_current(plan) {
+    @fits(plan, at) and @is_current(plan)
   }
 
   claim @events == old @events + [Event { name: event, at }]
@@ -136,6 +130,7 @@ pub fn Progress.record(edit self, plan: Plan, event: Str, at: Moment) {
     ..old self,
     starts: @starts,
     reached: @reached,
+    is_furthest_canceled: @is_furthest_canceled,
     took: @took,
     events: @events,
   })
@@ -144,13 +139,22 @@ pub fn Progress.record(edit self, plan: Plan, event: Str, at: Moment) {
   if @took is not none { return }
 
   if plan.cancels.has(event) {
-    // A key that had already run out of time stays expired.
-    if @has_time(plan, at) { @starts.clear() }
+    // If a cancel or its deadline has already ended the furthest attempt, that reason stands.
+    if @starts.get(@reached - 1) is some(furthest) and plan.has_time(furthest, at) {
+      @is_furthest_canceled = true
+    }
+
+    @starts.clear()
     return
   }
 
   advance(edit @starts, plan, event, at)
-  @reached = max(@reached, @starts.size)
+
+  // An attempt that gets as far as a canceled one began later, so it's now the furthest.
+  if @starts.size >= @reached {
+    @reached = @starts.size
+    @is_furthest_canceled = false
+  }
 
   if @starts.size == plan.steps.size {
     @took = at - @starts[@starts.size - 1]
@@ -194,13 +198,8 @@ spec fn start_after(starts: [Moment], step: Int, plan: Plan, event: Str, at: Mom
   if step == 0 { at } else { starts[step - 1] }
 }
 
-// The first step's start is the newest, so it's the last to run out of time.
-fn Progress.has_time(self, plan: Plan, now: Moment) -> Bool {
-  @starts.first() is some(start) and plan.has_time(start, now)
-}
-
 pub fn Progress.standing(self, plan: Plan, now: Moment) -> Standing {
-  claim if @reached >= 1 and @fits(plan, now) and @is_current(plan, now) {
+  claim if @reached >= 1 and @fits(plan, now) and @is_current(plan) {
     is_true_of(result, plan, @events, now)
   }
 
@@ -210,6 +209,10 @@ pub fn Progress.standing(self, plan: Plan, now: Moment) -> Standing {
 fn Progress.state(self, plan: Plan, now: Moment) -> State {
   if @took is some(took) { return :finished(took) }
 
-  newest = @starts.first() else return :canceled
-  if plan.has_time(newest, now) { :pending(newest + plan.allowance) } else { :expired }
+  // The first step's start is the newest, so it's the last to run out of time.
+  if @starts.first() is some(newest) and plan.has_time(newest, now) {
+    return :pending(newest + plan.allowance)
+  }
+
+  if @is_furthest_canceled { :canceled } else { :expired }
 }
