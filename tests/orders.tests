@@ -1,6 +1,6 @@
 // Follows a shop's orders through the package, as a user sees it. Times are in hours.
 
-import funnel { Funnel, Standing, StepCount }
+import funnel { Funnel, OutOfOrder, Standing, StepCount }
 
 fn hour(n: Int) -> Moment { Moment.epoch() + n * 1h }
 
@@ -50,4 +50,34 @@ test "attempts that begin at the same time are told apart by their order" {
 
   paid = shop_after("A cart 0, A payment 0, A refund 0, A cart 0, A payment 0")
   expect paid.standing("A", hour(73)) == Standing { reached: 2, state: :expired }
+}
+
+test "a misdated page view doesn't stop the feed" {
+  orders = shop_after("A cart 0, B cart 1, Z pageview 900000, A payment 2")
+  expect orders.latest == hour(2)
+  expect orders.report(hour(3)).steps == [
+    StepCount { name: "cart", reached: 2, pending: 1 },
+    StepCount { name: "payment", reached: 1, pending: 1 },
+    StepCount { name: "delivery" },
+  ]
+}
+
+test "only steps and cancels have to be in time order, even those of a key that hasn't started" {
+  var orders = shop_after("Z pageview 5")
+  expect orders.latest is none
+
+  orders.record("A", "cart", hour(3))
+  orders.record("A", "pageview", hour(1))
+  orders.record("Z", "refund", hour(4))
+  expect orders.latest == hour(4)
+  expect orders.record("A", "payment", hour(3)) fails OutOfOrder { at: hour(3), latest: hour(4) }
+  expect orders.standing("A", hour(4)) == Standing { reached: 1, state: :pending(hour(75)) }
+}
+
+test "a step that's dated far ahead still moves the funnel on" {
+  var orders = shop_after("A cart 0, Z delivery 900000")
+  expect orders.record("A", "payment", hour(2)) fails OutOfOrder {
+    at: hour(2),
+    latest: hour(900_000),
+  }
 }
