@@ -65,19 +65,22 @@ pub fn Funnel.new(
 // Records that `key` did `event`. Events at the same time count in the order they're recorded. One
 // that's neither a step nor a cancel only moves `latest` on, so a feed needn't be filtered first.
 pub fn Funnel.record(edit self, key: K, event: Str, at: Moment) fails OutOfOrder {
-  claim fails == (old @latest is some(latest) and at < latest)
-  claim if fails { identical(self, old self) } else { @latest == at }
+  spec is_ignored = not (old @plan).steps.has(event) and not (old @plan).cancels.has(event)
+
+  // An ignored event leaves no trace, so no later answer can depend on it.
+  claim fails == (not is_ignored and old @latest is some(latest) and at < latest)
+  claim if fails or is_ignored { identical(self, old self) } else { @latest == at }
 
   // Nothing else changes, so neither the plan nor a field that's added later can grow with the
   // feed.
   claim identical(self, Funnel { ..old self, participants: @participants, latest: @latest })
 
-  // From a key's first start on, each of its events is added to its own history and to no other.
+  // From a key's first start on, each of its steps and cancels is added to its history alone.
   claim if succeeds {
     @participants.has(key) == ((old @participants).has(key) or event == @plan.steps[0])
   }
 
-  claim if succeeds and @participants.has(key) {
+  claim if succeeds and not is_ignored and @participants.has(key) {
     @events_of(key) == (old self).events_of(key) + [Event { name: event, at }]
   }
 

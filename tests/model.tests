@@ -78,25 +78,31 @@ fn expect_agreement(subject: Funnel<Int>, rules: Rules, log: [Event], now: Momen
 fn expect_agreement_throughout(rules: Rules, feed: [Event]) {
   var subject = Funnel<Int>.new(rules.steps, rules.allowance, cancels), log = List<Event>()
   for event in feed {
-    if log.any(earlier => earlier.at > event.at) {
+    if not rules.steps.has(event.name) and not cancels.has(event.name) {
+      // The model never hears of an ignored event.
+      subject.record(event.key, event.name, event.at)
+    } else if log.any(earlier => earlier.at > event.at) {
       expect subject.record(event.key, event.name, event.at) fails OutOfOrder { .. }
     } else {
       subject.record(event.key, event.name, event.at)
       log.push(event)
     }
 
+    latest = log.last()?.at
+    expect subject.latest == latest
     for wait in [0m, 2m] {
-      expect_agreement(subject, rules, log, log[log.size - 1].at + wait)
+      expect_agreement(subject, rules, log, (latest else minute(0)) + wait)
     }
   }
 }
 
-test "a funnel agrees with the model on random feeds" (seed: u32) {
+test "a funnel agrees with the model on random feeds" (seed: u32, wild_date: Moment) {
   var rng = random.new(seed)
   names = ["a", "b", "c", "a", "b", "c", "a", "b", "c", "other", "quit", "refund"]
   steps = List.filled_by(1 + rng.below(5), _ => Text(names[rng.below(3)]))
 
-  // Most events tie with the one before, and a few go back in time.
+  // Most events tie with the one before, and a few go back in time. Between them come ignored ones
+  // with any date at all.
   gaps = [0, 0, 0, 0, 0, 1, 1, 1, 2, -1]
   var feed = List<Event>(), clock = 0
   for _ in 0..60 {
@@ -106,6 +112,10 @@ test "a funnel agrees with the model on random feeds" (seed: u32) {
       name: names[rng.below(names.size)],
       at: minute(clock),
     })
+
+    if rng.below(6) == 0 {
+      feed.push(Event { key: rng.below(key_count), name: "other", at: wild_date })
+    }
   }
 
   expect_agreement_throughout(Rules { steps, allowance: rng.below(12) * 1m }, feed)
