@@ -39,15 +39,16 @@ demo/main.stet is a longer example, with a refund and a second attempt.
 | `record(key, event, at)` | Feeds in one event. |
 | `report(now)` | Returns `steps`, with each one's `name`, `reached`, `pending`, `expired`, `canceled` and `lost()`, and `finish_times`, which is none until somebody has finished. |
 | `standing(key, now)` | Returns how many steps one key has `reached`, and its `state`: `:finished(took)`, `:pending(deadline)`, `:expired` or `:canceled`. It's none if the key has never started. |
-| `latest` | The time of the last event, if there has been one. |
+| `latest` | The time of the last step or cancel that was taken, whether or not its key has started. It's none before the first. |
 
-`record`, `report` and `standing` fail with `OutOfOrder` if their time is before `latest`. Asking changes nothing, and supposes that you've fed in every event up to `now`. So for a feed that lags behind the clock, ask at `latest`.
+Time order is for the whole feed: recording a step or a cancel, `report` and `standing` fail with `OutOfOrder` if their time is before `latest`. Asking changes nothing, and supposes that you've fed in every event up to `now`. So for a feed that lags behind the clock, ask at `latest`.
 
 `finish_times` has `fastest()`, `median()`, `mean()`, `percentile(percent)`, `slowest()` and the whole `sorted` list. A percentile is always one finisher's time, so the median of an even number is the faster of the middle two.
 
 ## How it counts
 - Each first step begins an attempt, which has the allowance to do the rest in order. The deadline itself is in time. Events at the same time count in the order they were fed.
-- A step's name may be repeated, and one event does one step of an attempt. An event that's neither a step nor a cancel is ignored, even if it's only misspelled.
+- A step's name may be repeated, and one event does one step of an attempt.
+- An event that's neither a step nor a cancel is ignored, even if it's only misspelled. It changes nothing, and is never refused, however early or late it's dated.
 - A cancel ends all of the key's attempts. The key keeps the steps that it reached, and may start again.
 - A key that hasn't finished is pending while any attempt has time left. Otherwise it's lost. Either way it's shown at the furthest step that it ever reached.
 - A lost key's reason comes from its furthest attempt, which is the one that did the most steps, and of several such, the one that began last. The key is canceled if a cancel came while that attempt had time, and otherwise it's expired. So an order that's paid, refunded and then left in a new cart is canceled after payment.
@@ -56,7 +57,7 @@ demo/main.stet is a longer example, with a refund and a second attempt.
 Every key that has started is remembered, so that it can't count twice. A million Int keys in a funnel of three steps took about 115 MB and under half a second, with their report. A funnel lives in memory, and can't be saved.
 
 ## What's proved
-These hold for any steps and any feed. history.stet has the definitions that they use, in terms of a key's events from its first start on.
+These hold for any steps and any feed. history.stet has the definitions that they use, in terms of a key's steps and cancels from its first start on.
 - No step's count exceeds the one before it. Those who reached a step are exactly those who reached the next, are pending there or were lost there, as `lost()` counts them. At the last step nobody is pending or lost.
 - A report has the declared steps, by name and in order.
 - A key counts once for a step if one of its attempts did all the steps up to that one, in order, in time and with no cancel in between, and otherwise not at all. So a later start can succeed after an earlier one has expired.
@@ -67,7 +68,8 @@ These hold for any steps and any feed. history.stet has the definitions that the
 - `finish_times` has each finisher's own time, once, and no other, from the fastest to the slowest. So it has as many times as the last step's count, and is none just when that's 0.
 - `fastest()`, `slowest()` and `mean()` are the least, the greatest and the average of those times, to the microsecond below. A percentile, such as the median, is the shortest of them that at least that share of the finishers were within.
 - A declaration is refused exactly when it has no steps, a negative allowance or an event that's both a step and a cancel.
-- An event or a question is refused exactly when its time is before `latest`, and a refused event changes nothing.
+- A step, a cancel or a question is refused exactly when its time is before `latest`. A refused event changes nothing, and a step or a cancel that's taken sets `latest` to its time.
+- Any other event is never refused and changes nothing, `latest` included. So adding or removing such events, anywhere and with any dates, changes no answer.
 - A key holds fewer start times than there are steps. Besides those, an event changes only its key's count of steps, whether its furthest attempt was canceled, its finish time and `latest`.
 - No call panics: no index is out of range, no division is by zero and no count overflows.
 

@@ -21,7 +21,7 @@ pub type Percent = finish_times.Percent
 pub type Standing = progress.Standing
 pub type State = progress.State
 
-// A call named the time `at`, but the funnel has already recorded an event at the later `latest`.
+// A call named the time `at`, but the funnel already has a step or a cancel at the later `latest`.
 pub data OutOfOrder { at: Moment, latest: Moment }
 
 pub OutOfOrder is Shown {
@@ -33,7 +33,7 @@ pub type Funnel<K: Key + Copy + Owned> {
   plan: Plan,
   // Every key that has done the first step. None is ever dropped, or it could be counted again.
   participants: Map<K, Progress>,
-  // The time of the last event that was recorded.
+  // The time of the last step or cancel that was recorded, whether or not its key has started.
   pub readonly latest: Moment?,
 }
   claim every _, participant in @participants {
@@ -63,7 +63,7 @@ pub fn Funnel.new(
 }
 
 // Records that `key` did `event`. Events at the same time count in the order they're recorded. One
-// that's neither a step nor a cancel only moves `latest` on, so a feed needn't be filtered first.
+// that's neither a step nor a cancel is ignored, whatever its date, so a feed needn't be filtered.
 pub fn Funnel.record(edit self, key: K, event: Str, at: Moment) fails OutOfOrder {
   spec is_ignored = not (old @plan).steps.has(event) and not (old @plan).cancels.has(event)
 
@@ -87,6 +87,8 @@ pub fn Funnel.record(edit self, key: K, event: Str, at: Moment) fails OutOfOrder
   claim every other: K {
     other == key or identical(@participants.get(other), (old @participants).get(other))
   }
+
+  if @plan.ignores(event) { return }
 
   @check_order(at)
   @latest = at
@@ -147,7 +149,7 @@ fn Funnel.check_order(self, at: Moment) fails OutOfOrder {
   if @latest is some(latest) and at < latest { fail OutOfOrder { at, latest } }
 }
 
-// A key's events from its first start on. Any before that can't be part of an attempt.
+// A key's steps and cancels from its first start on. Any before that can't be part of an attempt.
 spec fn Funnel.events_of(self, key: K) -> [Event] {
   if @participants.get(key) is some(participant) { participant.events } else { [] }
 }

@@ -18,17 +18,19 @@ test "each key has its own attempts" {
 
 test "a key takes no memory until it does the first step" {
   var orders = checkout()
-  orders.record("ann", each("pay", "quit", "browse"), minute(5))
+  event = each("pay", "quit", "browse")
+  orders.record("ann", event, minute(5))
   expect orders.standing("ann", minute(5)) is none
-  expect orders.participants.is_empty() and orders.latest == minute(5)
+  expect orders.participants.is_empty()
+  expect orders.latest == if event == "browse" { none } else { minute(5) }
 }
 
-test "an event from the past is refused, and changes nothing" {
+test "a step or a cancel from the past is refused, and changes nothing" {
   var orders = checkout()
   orders.record("ann", "cart", minute(5))
   expect orders.record(
     each("ann", "bob"),
-    each("cart", "pay", "quit", "browse"),
+    each("cart", "pay", "quit"),
     minute(4),
   ) fails OutOfOrder { at: minute(4), latest: minute(5) }
   expect orders.standing("ann", minute(5)) == Standing { reached: 1, state: :pending(minute(15)) }

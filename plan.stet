@@ -4,8 +4,11 @@ pub type Plan {
   pub readonly steps: List<Text>,
   pub readonly allowance: Duration,
   pub readonly cancels: List<Text>,
+  // The steps and the cancels together, so that a long plan isn't searched for each event.
+  names: Set<Text>,
 } where steps.size > 0 and allowance >= 0s
   claim every step in @steps { not @cancels.has(step) }
+  claim every name: Text { @names.has(name) == (@steps.has(name) or @cancels.has(name)) }
 
 pub type InvalidPlan = no_steps | negative_allowance | step_cancels(Text)
 
@@ -34,8 +37,13 @@ pub fn Plan.new(take steps: List<Text>, allowance: Duration, take cancels: List<
     fail InvalidPlan.step_cancels(step)
   }
 
-  Plan { steps, allowance, cancels }
+  var names = Set.of(steps)
+  names.extend(cancels)
+  Plan { steps, allowance, cancels, names }
 }
+
+// Whether `event` is neither a step nor a cancel.
+pub fn Plan.ignores(self, event: Str) -> Bool { not @names.has(event) }
 
 // Whether an attempt that began at `start` can still take a step at `now`. It subtracts because the
 // time between two Moments is always exact, while `start + allowance` may be clamped.

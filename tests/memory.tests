@@ -8,10 +8,12 @@ import ../helpers { minute }
 // events.
 fn bytes_to_feed(edit orders: Funnel<Text>, key: Text, story: Str, times: Int) -> Int {
   events = story.words().list()
+  var now = orders.latest else minute(0)
   sim.bytes_allocated(() => {
     for _ in 0..times {
       for event in events {
-        orders.record(key, event, (orders.latest else minute(0)) + 1m)
+        now += 1m
+        orders.record(key, event, now)
       }
     }
   })
