@@ -56,6 +56,38 @@ Time order is for the whole feed: recording a step or a cancel, `report` and `st
 
 Every key that has started is remembered, so that it can't count twice. A million Int keys in a funnel of three steps took about 115 MB and under half a second, with their report. A funnel lives in memory, and can't be saved.
 
+## Dates in the future
+A step or a cancel that's dated far ahead still moves `latest` on, even if its key has never started. The package has no clock, and can't tell it from a quiet spell. Every step, cancel and question that's dated before it is then refused, and the only cure is to feed a new funnel without it. So check each event against your own clock before you record it:
+
+```stet
+import acme/funnel { Funnel }
+
+fn record_unless_ahead(edit orders: Funnel<Text>, key: Text, event: Str, at: Moment) {
+  if at > Clock.now() {
+    Console.print("set aside: {key}'s {event} is dated in the future")
+    return
+  }
+
+  orders.record(key, event, at)
+}
+
+fn main() {
+  var orders = Funnel<Text>.new(["cart", "payment", "delivery"], 72h, cancels: ["refund"])
+
+  start = Clock.now() - 3h
+  record_unless_ahead(edit orders, "A-1", "cart", start)
+  record_unless_ahead(edit orders, "A-2", "cart", start + 900_000h)
+  record_unless_ahead(edit orders, "A-1", "payment", start + 2h)
+
+  Console.print("paid: {orders.report(start + 3h).steps[1].reached}")
+}
+```
+```text
+set aside: A-2's cart is dated in the future
+paid: 1
+```
+If a sender's clock may run a little fast, you can allow a margin. But an event inside it moves `latest` ahead by that much, and whatever is dated before it is refused. When you replay an old feed, compare with the time that each event arrived.
+
 ## What's proved
 These hold for any steps and any feed. history.stet has the definitions that they use, in terms of a key's steps and cancels from its first start on.
 - No step's count exceeds the one before it. Those who reached a step are exactly those who reached the next, are pending there or were lost there, as `lost()` counts them. At the last step nobody is pending or lost.
@@ -83,4 +115,4 @@ These hold for any steps and any feed. history.stet has the definitions that the
 - Memory in bytes. A key's later events allocate nothing once it has been as far as it goes (tests/memory.tests). In a built program, five million events for one key take under 2 MB, and a million keys under 160 MB (test/large.stet).
 - What a refusal holds and says: which `InvalidPlan` it is, the times in an `OutOfOrder`, and the messages.
 - That the definitions in history.stet mean what this page says. The package is compared with a separate model that keeps every attempt (tests/model.tests).
-- That another project can use the package. test/user.sh adds it to a new one with no warning of unproved guards, and releases and runs the example above, programs with seven kinds of key, and one under `must not panic`. test/guards.sh checks that no call has a guard that such a line could reject.
+- That another project can use the package. test/user.sh adds it to a new one with no warning of unproved guards, and releases and runs both examples above, programs with seven kinds of key, and one under `must not panic`. test/guards.sh checks that no call has a guard that such a line could reject.

@@ -15,21 +15,24 @@ cd shop
 stet add "$package" acme/funnel > ../added 2>&1 || { cat ../added; exit 1; }
 if grep -i -e unproved -e 'not proved' ../added; then exit 1; fi
 
-# Prints what's in the README's code block of the given language.
+# Prints what's in one of the README's code blocks, given its language and its number among those.
 readme_block() {
-  awk -v opening='```'"$1" '/^```/ { inside = ($0 == opening); next } inside' "$package/README.md"
+  awk -v opening='```'"$1" -v wanted="$2" \
+    '/^```/ { inside = ($0 == opening && ++seen == wanted); next } inside' "$package/README.md"
 }
 
-# The README's example prints what the README says it does.
-readme_block stet > src/main.stet
-readme_block text > ../expected
-stet release > ../released 2>&1 || { cat ../released; exit 1; }
-out/main > ../printed
-diff ../expected ../printed
+# Each of the README's examples prints what the README says it does.
+for example in 1 2; do
+  readme_block stet $example > src/main.stet
+  readme_block text $example > ../expected
+  stet release > ../released 2>&1 || { cat ../released; exit 1; }
+  out/main > ../printed
+  diff ../expected ../printed
 
-# It makes no claim, so its release has none to prove. If the package left it one, as a
-# `proved require` does, that proof could fail for some type of key.
-if grep '^Proved' ../released; then exit 1; fi
+  # It makes no claim, so its release has none to prove. If the package left it one, as a
+  # `proved require` does, that proof could fail for some type of key.
+  if grep '^Proved' ../released; then exit 1; fi
+done
 
 # Each call can be released for each kind of key, even with a claim that relies on the package's.
 cat > src/main.stet <<'END'
