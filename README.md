@@ -49,7 +49,7 @@ Time order is for the whole feed: recording a step or a cancel, `report` and `st
 - Each first step begins an attempt, which has the allowance to do the rest in order. The deadline itself is in time. Events at the same time count in the order they were fed.
 - A step's name may be repeated, and one event does one step of an attempt.
 - An event that's neither a step nor a cancel is ignored, even if it's only misspelled. It changes nothing, and is never refused, however early or late it's dated.
-- A cancel ends all of the key's attempts. The key keeps the steps that it reached, and may start again.
+- A cancel ends all of the key's attempts, so it's lost at once. The key keeps the steps that it reached, and may start again.
 - A key that hasn't finished is pending while any attempt has time left. Otherwise it's lost. Either way it's shown at the furthest step that it ever reached.
 - A lost key's reason comes from its furthest attempt, which is the one that did the most steps, and of several such, the one that began last. The key is canceled if a cancel came while that attempt had time, and otherwise it's expired. So an order that's paid, refunded and then left in a new cart is canceled after payment.
 - A key finishes once, and is timed from the latest start that led to that finish.
