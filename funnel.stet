@@ -7,6 +7,7 @@ pub module
 
 must not panic
 
+import ./entries { Entries }
 import ./finish_times
 import ./history { Event }
 import ./plan as plans { Plan }
@@ -28,14 +29,26 @@ pub OutOfOrder is Shown {
   fn text(self) -> Text { "{@at} is before the funnel's latest event, at {@latest}" }
 }
 
+// A key in a list. It `entered` when it first did the first step, and `segment` came with that.
+pub data ListedKey<K: Key + Copy + Owned> {
+  key: K,
+  entered: Moment,
+  segment: Text,
+  standing: Standing,
+}
+
 // K identifies a participant, as an order's number or a user's name does.
 pub type Funnel<K: Key + Copy + Owned> {
   plan: Plan,
   // Every key that has done the first step. None is ever dropped, or it could be counted again.
   participants: Map<K, Progress>,
+  // A key has the same position here as in `participants`.
+  entries: Entries,
   // The time of the last step or cancel that was recorded, whether or not its key has started.
   pub readonly latest: Moment?,
-}
+} where participants.size <= entries.list.size
+  // The `where` is all that the guards need, and can be kept without any claim's help.
+  claim @participants.size == @entries.list.size
   claim every _, participant in @participants {
     participant.reached >= 1
       and @latest is some(latest)
@@ -59,12 +72,19 @@ pub fn Funnel.new(
       and result.plan.cancels == old cancels
   }
 
-  Funnel { plan: Plan(steps, allowance, cancels), participants: Map(), latest: none }
+  Funnel {
+    plan: Plan(steps, allowance, cancels),
+    participants: Map(),
+    entries: Entries(),
+    latest: none,
+  }
 }
 
 // Records that `key` did `event`. Events at the same time count in the order they're recorded. One
 // that's neither a step nor a cancel is ignored, whatever its date, so a feed needn't be filtered.
-pub fn Funnel.record(edit self, key: K, event: Str, at: Moment) fails OutOfOrder {
+// `segment` is kept only if the key enters by this event, which is its first of the first step.
+pub fn Funnel.record(edit self, key: K, event: Str, at: Moment, segment: Str = "")
+    fails OutOfOrder {
   spec is_ignored = not (old @plan).steps.has(event) and not (old @plan).cancels.has(event)
 
   // An ignored event leaves no trace, so no later answer can depend on it.
@@ -73,7 +93,12 @@ pub fn Funnel.record(edit self, key: K, event: Str, at: Moment) fails OutOfOrder
 
   // Nothing else changes, so neither the plan nor a field that's added later can grow with the
   // feed.
-  claim identical(self, Funnel { ..old self, participants: @participants, latest: @latest })
+  claim identical(self, Funnel {
+    ..old self,
+    participants: @participants,
+    entries: @entries,
+    latest: @latest,
+  })
 
   // From a key's first start on, each of its steps and cancels is added to its history alone.
   claim if succeeds {
@@ -99,6 +124,7 @@ pub fn Funnel.record(edit self, key: K, event: Str, at: Moment) fails OutOfOrder
     var participant = Progress()
     participant.record(@plan, event, at)
     @participants[key] = participant
+    @entries.push(at, segment)
   }
 }
 
@@ -142,6 +168,22 @@ pub fn Funnel.standing(self, key: K, now: Moment) -> Standing? fails OutOfOrder 
   @check_order(now)
   participant = try @participants.get(key)
   participant.standing(@plan, now)
+}
+
+// The keys as they stand at `now`, in the order that their entries were recorded.
+pub fn Funnel.list(self, now: Moment) -> List<ListedKey<K>> fails OutOfOrder {
+  @check_order(now)
+  var listed = List<ListedKey<K>>()
+  for position in 0..@participants.size {
+    listed.push(ListedKey {
+      key: @participants.key_at(position),
+      entered: @entries.list[position].at,
+      segment: @entries.segment_at(position),
+      standing: @participants.value_at(position).standing(@plan, now),
+    })
+  }
+
+  listed
 }
 
 // The events aren't kept, so the funnel can't fit one into the past, or say how things stood then.

@@ -36,3 +36,15 @@ test "the events of a key that never starts take no memory" {
   var orders = Funnel<Text>.new(["cart", "pay", "deliver"], 3m, cancels: ["quit"])
   expect bytes_to_feed(edit orders, "ann", "pay deliver quit browse", 1000) == 0
 }
+
+test "a segment takes no memory unless a key enters in it" {
+  var orders = Funnel<Text>.new(["cart", "pay", "deliver"], 3m, cancels: ["quit"])
+  orders.record("ann", "cart", minute(0))
+  (key, event) = each(("ann", "cart"), ("ann", "quit"), ("ann", "browse"), ("bob", "pay"))
+  (owned_key, segments) = (Text(key), List.filled_by(1000, n => "campaign {n}"))
+  bytes = sim.bytes_allocated(() => {
+    for segment in segments { orders.record(owned_key, event, minute(1), segment) }
+  })
+
+  expect bytes == 0
+}

@@ -1,19 +1,7 @@
 // Follows a shop's orders through the package, as a user sees it. Times are in hours.
 
 import funnel { Funnel, OutOfOrder, Standing, StepCount }
-
-fn hour(n: Int) -> Moment { Moment.epoch() + n * 1h }
-
-// A new funnel that has taken a story such as "A cart 0, A payment 1".
-fn shop_after(story: Str) -> Funnel<Text> {
-  var orders = Funnel<Text>.new(["cart", "payment", "delivery"], 72h, cancels: ["refund"])
-  for line in story.split(',') {
-    [key, event, at] = line.words().list() else panic("\"{line}\" isn't an event")
-    orders.record(key, event, hour(at.to_int() else panic("\"{line}\" has no time")))
-  }
-
-  orders
-}
+import ./shop { hour, shop_after }
 
 test "a refunded order stays canceled when a later cart is left unpaid" {
   orders = shop_after("A cart 0, A payment 1, A refund 2, A cart 10")
