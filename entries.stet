@@ -1,5 +1,7 @@
 // When each key entered a funnel, and in which segment.
 
+import ./selection as selections { Selection }
+
 // The keys' entries, in the order that they were made. They're found by their position.
 pub type Entries {
   pub readonly list: List<Entry>,
@@ -23,4 +25,10 @@ pub fn Entries.segment_at(self, position: Int) -> Str {
   require 0 <= position < @list.size
 
   @segments.key_at(@list[position].segment)
+}
+
+pub fn Entries.is_selected(self, position: Int, selection: Selection) -> Bool {
+  require 0 <= position < @list.size
+
+  selection.picks(@list[position].at, @segment_at(position))
 }

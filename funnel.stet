@@ -13,6 +13,7 @@ import ./history { Event }
 import ./plan as plans { Plan }
 import ./progress { Progress, is_true_of }
 import ./report
+import ./selection as selections
 
 pub type InvalidPlan = plans.InvalidPlan
 pub type Report = report.Report
@@ -21,6 +22,8 @@ pub type FinishTimes = finish_times.FinishTimes
 pub type Percent = finish_times.Percent
 pub type Standing = progress.Standing
 pub type State = progress.State
+pub type Selection = selections.Selection
+pub type InvalidSelection = selections.InvalidSelection
 
 // A call named the time `at`, but the funnel already has a step or a cancel at the later `latest`.
 pub data OutOfOrder { at: Moment, latest: Moment }
@@ -128,9 +131,10 @@ pub fn Funnel.record(edit self, key: K, event: Str, at: Moment, segment: Str = "
   }
 }
 
-// How the funnel stands at `now`, supposing that every event up to then has been recorded. It looks
-// at every key, and changes nothing.
-pub fn Funnel.report(self, now: Moment) -> Report fails OutOfOrder {
+// How the selected keys stand at `now`, supposing that every event up to then has been recorded. It
+// looks at every key, and changes nothing.
+pub fn Funnel.report(self, now: Moment, selection: Selection = Selection.all()) -> Report
+    fails OutOfOrder {
   claim fails == (@latest is some(latest) and now < latest)
 
   // This holds whatever the body does, so the prover calls it empty. It's what ties the standings
@@ -142,7 +146,7 @@ pub fn Funnel.report(self, now: Moment) -> Report fails OutOfOrder {
   }
 
   claim if succeeds { result.steps.size == @plan.steps.size and result.adds_up() }
-  claim if succeeds {
+  claim if succeeds and selection == Selection.all() {
     standings = @participants.values().map(participant => participant.standing(@plan, now))
     report.are_counts_of(result.steps, standings) and result.times_finishers(standings)
   }
@@ -154,7 +158,14 @@ pub fn Funnel.report(self, now: Moment) -> Report fails OutOfOrder {
   claim if succeeds { result.has_time_for_each_finisher() }
 
   @check_order(now)
-  standings = @participants.map((_, participant) => participant.standing(@plan, now))
+  var standings = List<Standing>()
+  standings.reserve(@participants.size)
+  for position in 0..@participants.size {
+    if not @entries.is_selected(position, selection) { continue }
+
+    standings.push(@participants.value_at(position).standing(@plan, now))
+  }
+
   report.tally(@plan.steps, standings)
 }
 
@@ -170,16 +181,22 @@ pub fn Funnel.standing(self, key: K, now: Moment) -> Standing? fails OutOfOrder 
   participant.standing(@plan, now)
 }
 
-// The keys as they stand at `now`, in the order that their entries were recorded.
-pub fn Funnel.list(self, now: Moment) -> List<ListedKey<K>> fails OutOfOrder {
+// The selected keys as they stand at `now`, in the order that their entries were recorded.
+pub fn Funnel.list(self, now: Moment, selection: Selection = Selection.all()) -> List<ListedKey<K>>
+    fails OutOfOrder {
+  claim fails == (@latest is some(latest) and now < latest)
+
   @check_order(now)
   var listed = List<ListedKey<K>>()
   for position in 0..@participants.size {
+    if not @entries.is_selected(position, selection) { continue }
+
+    standing = @participants.value_at(position).standing(@plan, now)
     listed.push(ListedKey {
       key: @participants.key_at(position),
       entered: @entries.list[position].at,
       segment: @entries.segment_at(position),
-      standing: @participants.value_at(position).standing(@plan, now),
+      standing,
     })
   }
 

@@ -1,6 +1,6 @@
 // The shop that the tests follow. Times are in hours.
 
-import funnel { Funnel }
+import funnel { Funnel, Report }
 
 pub fn hour(n: Int) -> Moment { Moment.epoch() + n * 1h }
 
@@ -27,3 +27,6 @@ pub fn five_orders() -> Funnel<Text> {
       + "C cart 24 app, C payment 25, A delivery 30, E cart 80 web"
   )
 }
+
+// How many reached each step.
+pub fn reached(report: Report) -> List<Int> { report.steps.map(step => Int(step.reached)) }
