@@ -56,14 +56,14 @@ pub spec fn Report.has_time_for_each_finisher(self) -> Bool {
     and last.reached == if @finish_times is some(times) { times.sorted.size } else { 0 }
 }
 
-pub fn tally(steps: [Text], standings: [Standing]) -> Report {
-  spec all_fit = every standing in standings { standing.fits(steps.size) }
+pub fn tally(steps: [Text], take standings: List<Standing>) -> Report {
+  spec all_fit = every standing in old standings { standing.fits(steps.size) }
 
   claim result.steps.size == steps.size
   claim every step, count in result.steps { count.name == steps[step] }
-  claim are_counts_of(result.steps, standings)
+  claim are_counts_of(result.steps, old standings)
   claim if all_fit { result.adds_up() }
-  claim result.times_finishers(standings)
+  claim result.times_finishers(old standings)
   claim if all_fit and steps.size > 0 { result.has_time_for_each_finisher() }
 
   var counts = steps.map(name => StepCount { name })
@@ -85,6 +85,8 @@ pub fn tally(steps: [Text], standings: [Standing]) -> Report {
     durations.size == standings.count(key => key.reached > steps.size - 1)
   }
 
+  // The sort needs room of its own, so this keeps the peak down.
+  standings = []
   Report { steps: counts, finish_times: finish_times.summarize(durations) }
 }
 
