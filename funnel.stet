@@ -22,6 +22,7 @@ pub type FinishTimes = finish_times.FinishTimes
 pub type Percent = finish_times.Percent
 pub type Standing = progress.Standing
 pub type State = progress.State
+pub type StateKind = progress.StateKind
 pub type Selection = selections.Selection
 pub type InvalidSelection = selections.InvalidSelection
 
@@ -181,9 +182,15 @@ pub fn Funnel.standing(self, key: K, now: Moment) -> Standing? fails OutOfOrder 
   participant.standing(@plan, now)
 }
 
-// The selected keys as they stand at `now`, in the order that their entries were recorded.
-pub fn Funnel.list(self, now: Moment, selection: Selection = Selection.all()) -> List<ListedKey<K>>
-    fails OutOfOrder {
+// The selected keys as they stand at `now`, in the order that their entries were recorded. It can
+// be narrowed to those that `reached` exactly so many steps, to one `state`, or both.
+pub fn Funnel.list(
+  self,
+  now: Moment,
+  selection: Selection = Selection.all(),
+  reached: Int? = none,
+  state: StateKind? = none,
+) -> List<ListedKey<K>> fails OutOfOrder {
   claim fails == (@latest is some(latest) and now < latest)
 
   @check_order(now)
@@ -192,6 +199,8 @@ pub fn Funnel.list(self, now: Moment, selection: Selection = Selection.all()) ->
     if not @entries.is_selected(position, selection) { continue }
 
     standing = @participants.value_at(position).standing(@plan, now)
+    if not standing.matches(reached, state) { continue }
+
     listed.push(ListedKey {
       key: @participants.key_at(position),
       entered: @entries.list[position].at,

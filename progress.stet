@@ -16,6 +16,23 @@ pub type State =
   | expired             // It's lost, and its furthest attempt ran out of time.
   | canceled            // It's lost, and its furthest attempt was canceled with time left.
 
+// A State without its time, to narrow a list by.
+pub type StateKind = finished | pending | expired | canceled
+
+pub fn State.kind(self) -> StateKind {
+  match self {
+    :finished(_) => :finished
+    :pending(_) => :pending
+    :expired => :expired
+    :canceled => :canceled
+  }
+}
+
+// Whether the key has done exactly `reached` steps and is in `state`. None matches anything.
+pub fn Standing.matches(self, reached: Int?, state: StateKind?) -> Bool {
+  (reached is none or reached == @reached) and (state is none or state == @state.kind())
+}
+
 // How long the key took, if it has finished.
 pub fn Standing.took(self) -> Duration? {
   if @state is :finished(took) { took } else { none }

@@ -1,6 +1,6 @@
 // Lists a shop's orders, with their entries.
 
-import funnel { Funnel, ListedKey, OutOfOrder, Standing, State }
+import funnel { Funnel, ListedKey, OutOfOrder, Selection, Standing, State }
 import ./shop { five_orders, hour, shop_after }
 
 fn listed(key: Text, entered: Int, segment: Text, reached: Size, state: State) -> ListedKey<Text> {
@@ -39,4 +39,21 @@ test "a key that finishes as it enters keeps its entry" {
   carts.record("H", "cart", hour(0), segment: "app")
   carts.record("H", "cart", hour(30), segment: "web")
   expect carts.list(hour(30)) == [listed("H", 0, "app", 1, :finished(0h))]
+}
+
+fn keys(orders: [ListedKey<Text>]) -> Text { orders.map(order => order.key).join(" ") }
+
+test "a list can be narrowed to a number of steps, a state or both" {
+  orders = five_orders()
+  expect keys(orders.list(hour(90), reached: 2)) == "B C"
+  expect keys(orders.list(hour(90), reached: 2, state: :pending)) == "C"
+  expect keys(orders.list(hour(90), reached: each(-1, 0, 4))) == ""
+  expect keys(orders.list(hour(90), state: :finished)) == "A"
+  expect keys(orders.list(hour(90), state: :canceled)) == "B"
+  expect keys(orders.list(hour(90), Selection(segment: "web"), state: :pending)) == "E"
+}
+
+test "a list is narrowed by how its keys stand when it's asked for" {
+  expect keys(five_orders().list(hour(96), state: :expired)) == ""
+  expect keys(five_orders().list(hour(97), state: :expired)) == "D C"
 }
