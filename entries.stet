@@ -5,20 +5,20 @@ import ./selection as selections { Selection }
 // The keys' entries, in the order that they were made. They're found by their position.
 pub type Entries {
   pub readonly list: List<Entry>,
-  // Each segment's text is kept once. An entry holds its position here, and not a Frozen of it,
+  // Each segment's text is kept once. An entry holds its number here, and not a Frozen of it,
   // which would stop a funnel from being a constant.
-  segments: Map<Text, ()>,
+  pub readonly segments: Map<Text, ()>,
 } where every entry in list { entry.segment < segments.size }
 
-pub type Entry { pub readonly at: Moment, segment: Size }
+pub type Entry { pub readonly at: Moment, pub readonly segment: Size }
 
 pub fn Entries.new() -> Entries { Entries { list: [], segments: Map() } }
 
 pub fn Entries.push(edit self, at: Moment, segment: Str) {
   claim @list.size == old @list.size + 1
 
-  position = @segments.position_or_insert(segment, ())
-  @list.push(Entry { at, segment: position })
+  number = @segments.position_or_insert(segment, ())
+  @list.push(Entry { at, segment: number })
 }
 
 pub fn Entries.segment_at(self, position: Int) -> Str {

@@ -7,7 +7,7 @@ pub module
 
 must not panic
 
-import ./entries { Entries }
+import ./entries { Entries, Entry }
 import ./finish_times
 import ./history { Event }
 import ./plan as plans { Plan }
@@ -32,6 +32,9 @@ pub data OutOfOrder { at: Moment, latest: Moment }
 pub OutOfOrder is Shown {
   fn text(self) -> Text { "{@at} is before the funnel's latest event, at {@latest}" }
 }
+
+// A part of a breakdown by segment.
+pub data SegmentReport { segment: Text, report: Report }
 
 // A key in a list. It `entered` when it first did the first step, and `segment` came with that.
 pub data ListedKey<K: Key + Copy + Owned> {
@@ -182,6 +185,29 @@ pub fn Funnel.standing(self, key: K, now: Moment) -> Standing? fails OutOfOrder 
   participant.standing(@plan, now)
 }
 
+// A report for each segment that has a selected key, in byte order.
+pub fn Funnel.by_segment(
+  self,
+  now: Moment,
+  selection: Selection = Selection.all(),
+) -> List<SegmentReport> fails OutOfOrder {
+  claim fails == (@latest is some(latest) and now < latest)
+
+  @check_order(now)
+  var groups = @grouped(now, selection, entry => entry.segment)
+  var parts = List<SegmentReport>()
+  for number in 0..@entries.segments.size {
+    standings = groups.swap_remove(number) else continue
+    parts.push(SegmentReport {
+      segment: @entries.segments.key_at(number),
+      report: report.tally(@plan.steps, standings),
+    })
+  }
+
+  parts.sort_by(part => part.segment[..])
+  parts
+}
+
 // The selected keys as they stand at `now`, in the order that their entries were recorded. It can
 // be narrowed to those that `reached` exactly so many steps, to one `state`, or both.
 pub fn Funnel.list(
@@ -210,6 +236,24 @@ pub fn Funnel.list(
   }
 
   listed
+}
+
+// Shares out the selected keys' standings by a label of their entries, in one pass.
+fn Funnel.grouped<K: Key + Copy + Owned, Label: Key + Copy + Owned>(
+  self,
+  now: Moment,
+  selection: Selection,
+  label_of: pure fn(Entry) -> Label,
+) -> Map<Label, List<Standing>> {
+  var groups = Map<Label, List<Standing>>()
+  for position in 0..@participants.size {
+    if not @entries.is_selected(position, selection) { continue }
+
+    label = label_of(@entries.list[position])
+    groups.get_or_insert(label, []).push(@participants.value_at(position).standing(@plan, now))
+  }
+
+  groups
 }
 
 // The events aren't kept, so the funnel can't fit one into the past, or say how things stood then.

@@ -39,6 +39,7 @@ test "a key that finishes as it enters keeps its entry" {
   carts.record("H", "cart", hour(0), segment: "app")
   carts.record("H", "cart", hour(30), segment: "web")
   expect carts.list(hour(30)) == [listed("H", 0, "app", 1, :finished(0h))]
+  expect carts.by_segment(hour(30)).map(part => part.segment) == ["app"]
 }
 
 fn keys(orders: [ListedKey<Text>]) -> Text { orders.map(order => order.key).join(" ") }

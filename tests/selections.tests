@@ -53,6 +53,7 @@ test "a refused question changes nothing" {
   var orders = five_orders()
   selection = each(Selection(), Selection(segment: "nobody's"))
   expect orders.report(hour(79), selection) fails OutOfOrder { at: hour(79), latest: hour(80) }
+  expect orders.by_segment(hour(79), selection) fails OutOfOrder { at: hour(79), latest: hour(80) }
   expect orders.list(hour(79), selection) fails OutOfOrder { at: hour(79), latest: hour(80) }
   expect Selection(from: hour(24), before: hour(23)) fails InvalidSelection {
     from: hour(24),
