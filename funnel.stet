@@ -10,6 +10,7 @@ must not panic
 import ./entries { Entries, Entry }
 import ./finish_times
 import ./history { Event }
+import ./periods
 import ./plan as plans { Plan }
 import ./progress { Progress, is_true_of }
 import ./report
@@ -25,6 +26,7 @@ pub type State = progress.State
 pub type StateKind = progress.StateKind
 pub type Selection = selections.Selection
 pub type InvalidSelection = selections.InvalidSelection
+pub type InvalidPeriod = periods.InvalidPeriod
 
 // A call named the time `at`, but the funnel already has a step or a cancel at the later `latest`.
 pub data OutOfOrder { at: Moment, latest: Moment }
@@ -33,7 +35,8 @@ pub OutOfOrder is Shown {
   fn text(self) -> Text { "{@at} is before the funnel's latest event, at {@latest}" }
 }
 
-// A part of a breakdown by segment.
+// The parts of a breakdown. Each has a report on the selected keys that entered in it.
+pub data PeriodReport { beginning: Moment, report: Report }
 pub data SegmentReport { segment: Text, report: Report }
 
 // A key in a list. It `entered` when it first did the first step, and `segment` came with that.
@@ -183,6 +186,30 @@ pub fn Funnel.standing(self, key: K, now: Moment) -> Standing? fails OutOfOrder 
   @check_order(now)
   participant = try @participants.get(key)
   participant.standing(@plan, now)
+}
+
+// A report for each period in which a selected key entered, oldest first. Periods begin at `origin`
+// and at every whole number of lengths before or after it, and each includes its beginning.
+pub fn Funnel.by_period(
+  self,
+  now: Moment,
+  length: Duration,
+  origin: Moment,
+  selection: Selection = Selection.all(),
+) -> List<PeriodReport> fails OutOfOrder | InvalidPeriod {
+  claim fails == ((@latest is some(latest) and now < latest) or length <= 0s)
+
+  @check_order(now)
+  if length <= 0s { fail InvalidPeriod { length } }
+
+  // Keys enter in time order, so the groups are already oldest first.
+  groups = @grouped(now, selection, entry => periods.beginning_of(entry.at, length, origin))
+  var parts = List<PeriodReport>()
+  for (beginning, standings) in take groups.into_list() {
+    parts.push(PeriodReport { beginning, report: report.tally(@plan.steps, standings) })
+  }
+
+  parts
 }
 
 // A report for each segment that has a selected key, in byte order.

@@ -18,6 +18,7 @@ fn make_each_call<K: Key + Copy + Owned>(key: K, event: Str, at: Moment) {
   orders.record(key, event, at)
   _ = orders.standing(key, at)
   _ = orders.report(at)
+  _ = orders.by_period(at, 24h, at)
   _ = orders.by_segment(at)
   _ = orders.list(at)
 }

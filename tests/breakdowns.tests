@@ -1,6 +1,6 @@
 // Breaks a shop's orders down by their entries.
 
-import funnel { SegmentReport, Selection }
+import funnel { Funnel, PeriodReport, SegmentReport, Selection }
 import ./shop { five_orders, hour, reached, shop_after }
 
 fn segments(parts: [SegmentReport]) -> List<(Text, List<Int>)> {
@@ -21,4 +21,48 @@ test "segments are in byte order" {
   )
   expect orders.by_segment(hour(0)).map(part => part.segment)
     == ["", "Z", "a", "ab", "b", "é", "～", "😀"]
+}
+
+fn periods(parts: [PeriodReport]) -> List<(Moment, List<Int>)> {
+  parts.map(part => (part.beginning, reached(part.report)))
+}
+
+test "a breakdown by period has each period in which a selected key entered" {
+  expect periods(five_orders().by_period(hour(90), 24h, hour(0)))
+    == [(hour(0), [2, 2, 1]), (hour(24), [2, 1, 0]), (hour(72), [1, 0, 0])]
+
+  web = Selection(from: hour(3), segment: "web")
+  expect periods(five_orders().by_period(hour(90), 24h, hour(0), web))
+    == [(hour(0), [1, 1, 0]), (hour(72), [1, 0, 0])]
+}
+
+test "periods are counted back from an origin that's in the future" {
+  expect periods(five_orders().by_period(hour(90), 24h, hour(245)))
+    == [(hour(-19), [1, 1, 1]), (hour(5), [3, 2, 0]), (hour(77), [1, 0, 0])]
+}
+
+test "an old period's counts change when a key starts again" {
+  var orders = shop_after("F payment 0 mail, F pageview 1 ad, F cart 2 app, G cart 3 web")
+  expect periods(orders.by_period(hour(99), 24h, hour(0))) == [(hour(0), [2, 0, 0])]
+
+  orders.record("F", "cart", hour(100), segment: "web")
+  orders.record("F", "payment", hour(101))
+  orders.record("F", "delivery", hour(110))
+  expect periods(orders.by_period(hour(110), 24h, hour(0))) == [(hour(0), [2, 1, 1])]
+}
+
+test "periods and selections are exact at the first and last Moments" {
+  first = Moment.checked_from_micros(-(1 << 59)) else panic("it's the first Moment")
+  last = Moment.checked_from_micros(1 << 59) else panic("it's the last Moment")
+  var ages = Funnel<Int>.new(["dawn"], 0s)
+  for key, at in [first, first + 1us, last] { ages.record(key, "dawn", at) }
+
+  // The first of these periods would begin before the first Moment.
+  expect periods(ages.by_period(last, last - first, first + 1us))
+    == [(first, [1]), (first + 1us, [2])]
+  expect periods(ages.by_period(last, last - first, each(first, last)))
+    == [(first, [2]), (last, [1])]
+  expect periods(ages.by_period(last, 1us, last)) == [(first, [1]), (first + 1us, [1]), (last, [1])]
+  expect reached(ages.report(last, Selection(from: first))) == [3]
+  expect reached(ages.report(last, Selection(before: last))) == [2]
 }

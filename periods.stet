@@ -1,0 +1,18 @@
+// Divides all of time into periods of one length.
+
+// Periods were to have this `length`, which is zero or less.
+pub data InvalidPeriod { length: Duration }
+
+pub InvalidPeriod is Shown {
+  fn text(self) -> Text {
+    "a period's length has to be more than zero, and not {@length}"
+  }
+}
+
+// When the period that holds `at` begins, or the first Moment if that's later.
+pub fn beginning_of(at: Moment, length: Duration, origin: Moment) -> Moment {
+  require length > 0s
+
+  // The time between two Moments is exact, so only the result can be clamped.
+  at - (at - origin).micros().floor_mod(length.micros()) * 1us
+}

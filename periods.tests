@@ -1,0 +1,15 @@
+const first_micros = -(1 << 59)
+
+test "a period begins a whole number of lengths from the origin" (
+  at: Moment,
+  length: Duration,
+  origin: Moment,
+) {
+  positive = max(length.abs(), 1us)
+  lengths = (at.micros() - origin.micros()).floor_div(positive.micros())
+  exact = origin.micros() + lengths * positive.micros()
+  expect beginning_of(at, positive, origin).micros() == max(exact, first_micros)
+}
+
+expect "{InvalidPeriod { length: -1s }}"
+  == "a period's length has to be more than zero, and not -1s"
