@@ -1,6 +1,7 @@
 // Runs a built funnel on the feed that we've found to take the most memory. A million orders in ten
 // segments are all under way at once. Then most finish, in a scattered order, so that the report
-// has many times to sort while the rest still hold on to their memory.
+// has many times to sort while the rest still hold on to their memory. It also times the
+// breakdowns.
 
 import funnel { Funnel }
 import unix { Process }
@@ -25,10 +26,24 @@ fn a_year_of_orders() -> Funnel<Int> {
   orders
 }
 
+// The best of several runs, since a busy machine can hold up any one of them. `question` returns
+// whether its answer was right.
+fn best_time<E>(question: fn() -> Bool fails E) -> Duration fails E {
+  var best = year
+  for _ in 0..7 {
+    start = Clock.monotonic()
+    if not question() { panic("an answer about a million orders is wrong") }
+    best = min(best, Clock.monotonic() - start)
+  }
+
+  best
+}
+
 fn main() -> u8 {
   orders = a_year_of_orders()
-  report = orders.report(Moment.epoch() + year)
-  if report.steps.map(step => step.reached) != [order_count, order_count, delivery_count] {
+  now = Moment.epoch() + year
+  if orders.report(now).steps.map(step => step.reached)
+      != [order_count, order_count, delivery_count] {
     Log.line("the report on a million orders is wrong")
     return 1
   }
@@ -37,6 +52,23 @@ fn main() -> u8 {
     Process.resource_usage() else panic("the system didn't report the memory in use")
   if peak > 160_000_000 {
     Log.line("a million orders took {peak} bytes")
+    return 1
+  }
+
+  report = best_time(() => orders.report(now).steps[2].reached == delivery_count)
+  by_hour = best_time(() => {
+    parts = orders.by_period(now, 1h, Moment.epoch())
+    parts.size == 365 * 24 and parts.sum(part => part.report.steps[2].reached) == delivery_count
+  })
+
+  by_segment = best_time(() => {
+    parts = orders.by_segment(now)
+    parts.size == 10 and parts.all(part => part.report.steps[2].reached == delivery_count / 10)
+  })
+
+  // Each takes up to two reports' time.
+  if max(by_hour, by_segment) > report * 5 {
+    Log.line("a report took {report}, but {by_hour} by the hour and {by_segment} by segment")
     return 1
   }
 

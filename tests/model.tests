@@ -1,11 +1,13 @@
 // Compares the package, as a user sees it, with a model that keeps every attempt of every key.
 
-import funnel { Funnel, OutOfOrder, Standing, State, StepCount }
+import funnel {
+  Funnel, ListedKey, OutOfOrder, Report, Selection, Standing, State, StateKind, StepCount,
+}
 import random
 import ../helpers { minute }
 
 data Rules { steps: List<Text>, allowance: Duration }
-data Event { key: Int, name: Text, at: Moment }
+data Event { key: Int, name: Text, at: Moment, segment: Text = "" }
 
 const cancels: List<Text> = ["quit", "refund"]
 const key_count = 3
@@ -50,16 +52,7 @@ fn model_standing(rules: Rules, events: [Event], now: Moment) -> Standing? {
   Standing { reached, state: try (pending else loss) }
 }
 
-fn expect_agreement(subject: Funnel<Int>, rules: Rules, log: [Event], now: Moment) {
-  var standings = List<Standing>(), durations = List<Duration>()
-  for key in 0..key_count {
-    expected = model_standing(rules, log.filter(event => event.key == key), now)
-    expect subject.standing(key, now) == expected
-    if expected is some(standing) { standings.push(standing) }
-    if expected?.state is some(:finished(took)) { durations.push(took) }
-  }
-
-  report = subject.report(now)
+fn expect_report(report: Report, rules: Rules, standings: [Standing]) {
   expect report.steps.size == rules.steps.size
   for step, name in rules.steps {
     here = standings.filter(standing => standing.reached == step + 1)
@@ -72,7 +65,19 @@ fn expect_agreement(subject: Funnel<Int>, rules: Rules, log: [Event], now: Momen
     }
   }
 
+  durations = standings.filter_map(key => if key.state is :finished(took) { took } else { none })
   expect (report.finish_times?.sorted else []) == durations.sorted()
+}
+
+fn expect_agreement(subject: Funnel<Int>, rules: Rules, log: [Event], now: Moment) {
+  var standings = List<Standing>()
+  for key in 0..key_count {
+    expected = model_standing(rules, log.filter(event => event.key == key), now)
+    expect subject.standing(key, now) == expected
+    if expected is some(standing) { standings.push(standing) }
+  }
+
+  expect_report(subject.report(now), rules, standings)
 }
 
 fn expect_agreement_throughout(rules: Rules, feed: [Event]) {
@@ -133,5 +138,97 @@ test "a funnel agrees with the model on every feed of five events for one key" {
     }
 
     expect_agreement_throughout(Rules { steps, allowance: 2m }, feed)
+  }
+}
+
+// A key enters when it first does the first step.
+fn model_list(rules: Rules, log: [Event], now: Moment) -> List<ListedKey<Int>> {
+  var keys = List<ListedKey<Int>>()
+  for entry in log {
+    if entry.name != rules.steps[0] or keys.any(listed => listed.key == entry.key) { continue }
+
+    events = log.filter(event => event.key == entry.key)
+    standing = model_standing(rules, events, now) else panic("the key has started")
+    keys.push(ListedKey { key: entry.key, entered: entry.at, segment: entry.segment, standing })
+  }
+
+  keys
+}
+
+// Walks from the origin, a period at a time, to the one that holds `at`.
+fn model_beginning(at: Moment, length: Duration, origin: Moment) -> Moment {
+  var beginning = origin
+  while at < beginning { beginning -= length }
+  while at >= beginning + length { beginning += length }
+
+  beginning
+}
+
+fn is_in_state(standing: Standing, kind: StateKind) -> Bool {
+  match kind {
+    :finished => standing.state is :finished(_)
+    :pending => standing.state is :pending(_)
+    :expired => standing.state is :expired
+    :canceled => standing.state is :canceled
+  }
+}
+
+test "selections, breakdowns and lists agree with the model on random feeds" (seed: u32) {
+  var rng = random.new(seed)
+  names = ["a", "b", "c", "a", "b", "c", "other", "quit"]
+  segments: List<Text> = ["web", "", "app", "App", "apps"]
+  steps = List.filled_by(1 + rng.below(3), _ => Text(names[rng.below(3)]))
+  rules = Rules { steps, allowance: rng.below(30) * 1m }
+
+  var subject = Funnel<Int>.new(rules.steps, rules.allowance, cancels), log = List<Event>()
+  var clock = minute(-20)
+  for _ in 0..120 {
+    if rng.below(3) == 0 { clock += 1m }
+    event = Event {
+      key: rng.below(15),
+      name: names[rng.below(names.size)],
+      at: clock,
+      segment: segments[rng.below(segments.size)],
+    }
+
+    subject.record(event.key, event.name, event.at, event.segment)
+    log.push(event)
+  }
+
+  for _ in 0..10 {
+    now = clock + rng.below(20) * 1m
+    start = minute(rng.below(30) - 25)
+    from = if rng.below(2) == 0 { start } else { none }
+    before = if rng.below(2) == 0 { start + rng.below(30) * 1m } else { none }
+    segment = segments.get(rng.below(2 * segments.size))
+    selection = Selection(from, before, segment)
+
+    var keys = model_list(rules, log, now)
+    if from is some(time) { keys.retain(key => key.entered >= time) }
+    if before is some(time) { keys.retain(key => key.entered < time) }
+    if segment is some(name) { keys.retain(key => key.segment == name) }
+    expect subject.list(now, selection) == keys
+    expect_report(subject.report(now, selection), rules, keys.map(key => key.standing))
+
+    by_segment = subject.by_segment(now, selection)
+    in_segment = keys.group_by(key => key.segment)
+    expect by_segment.map(part => part.segment) == in_segment.keys().sorted()
+    for part in by_segment {
+      expect_report(part.report, rules, in_segment[part.segment].map(key => key.standing))
+    }
+
+    (length, origin) = ((1 + rng.below(12)) * 1m, minute(rng.below(200) - 100))
+    by_period = subject.by_period(now, length, origin, selection)
+    in_period = keys.group_by(key => model_beginning(key.entered, length, origin))
+    expect by_period.map(part => part.beginning) == in_period.keys().sorted()
+    for part in by_period {
+      expect_report(part.report, rules, in_period[part.beginning].map(key => key.standing))
+    }
+
+    reached = if rng.below(2) == 0 { rng.below(5) } else { none }
+    state = StateKind.all.get(rng.below(6))
+    if reached is some(count) { keys.retain(key => key.standing.reached == count) }
+    if state is some(kind) { keys.retain(key => is_in_state(key.standing, kind)) }
+    expect subject.list(now, selection, reached, state) == keys
   }
 }
