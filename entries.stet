@@ -16,6 +16,10 @@ pub fn Entries.new() -> Entries { Entries { list: [], segments: Map() } }
 
 pub fn Entries.push(edit self, at: Moment, segment: Str) {
   claim @list.size == old @list.size + 1
+  claim @list[old @list.size].at == at and @segment_at(old @list.size) == segment
+  claim every position, entry in old @list {
+    @list[position].at == entry.at and @segment_at(position) == (old self).segment_at(position)
+  }
 
   number = @segments.position_or_insert(segment, ())
   @list.push(Entry { at, segment: number })

@@ -10,6 +10,7 @@ must not panic
 import ./entries { Entries, Entry }
 import ./finish_times
 import ./history { Event }
+import ./members { Member, standings_of }
 import ./periods
 import ./plan as plans { Plan }
 import ./progress { Progress, is_true_of }
@@ -123,6 +124,23 @@ pub fn Funnel.record(edit self, key: K, event: Str, at: Moment, segment: Str = "
     other == key or identical(@participants.get(other), (old @participants).get(other))
   }
 
+  // A key's first start puts it last in the order of entry, and nothing else changes any entry.
+  claim if @participants.has(key) and not (old @participants).has(key) {
+    last = old @participants.size
+    @participants.size == last + 1
+      and @participants.key_at(last) == key
+      and @entries.list[last].at == at
+      and @entries.segment_at(last) == segment
+  } else {
+    identical(@entries, old @entries)
+  }
+
+  claim every position, entry in old @entries.list {
+    @participants.key_at(position) == (old @participants).key_at(position)
+      and @entries.list[position].at == entry.at
+      and @entries.segment_at(position) == (old @entries).segment_at(position)
+  }
+
   if @plan.ignores(event) { return }
 
   @check_order(at)
@@ -163,14 +181,23 @@ pub fn Funnel.report(self, now: Moment, selection: Selection = Selection.all()) 
   }
 
   claim if succeeds { result.has_time_for_each_finisher() }
+  claim if succeeds {
+    result.is_report_of(@plan.steps, standings_of(@selected(now, selection)))
+  }
 
   @check_order(now)
   var standings = List<Standing>()
   standings.reserve(@participants.size)
   for position in 0..@participants.size {
+    invariant standings == standings_of(@selected_before(position, now, selection))
+
     if not @entries.is_selected(position, selection) { continue }
 
     standings.push(@participants.value_at(position).standing(@plan, now))
+  }
+
+  prove if selection == Selection.all() {
+    standings == @participants.values().map(participant => participant.standing(@plan, now))
   }
 
   report.tally(@plan.steps, standings)
@@ -245,10 +272,35 @@ pub fn Funnel.list(
   state: StateKind? = none,
 ) -> List<ListedKey<K>> fails OutOfOrder {
   claim fails == (@latest is some(latest) and now < latest)
+  claim if succeeds {
+    @is_list_of(
+      result,
+      @selected(now, selection).filter(member => member.standing.matches(reached, state)),
+    )
+  }
+
+  // Unless it's narrowed, it has just the keys that the selection's report counts.
+  claim if succeeds and reached is none and state is none {
+    @is_list_of(result, @selected(now, selection))
+  }
+
+  // Each key is there once, and stands as it does when it's asked about alone.
+  claim if succeeds {
+    every i, found in result {
+      @standing(found.key, now) == found.standing
+        and every earlier in 0..i { result[earlier].key != found.key }
+    }
+  }
 
   @check_order(now)
   var listed = List<ListedKey<K>>()
   for position in 0..@participants.size {
+    invariant @is_list_of(
+      listed,
+      @selected_before(position, now, selection)
+        .filter(member => member.standing.matches(reached, state)),
+    )
+
     if not @entries.is_selected(position, selection) { continue }
 
     standing = @participants.value_at(position).standing(@plan, now)
@@ -291,4 +343,54 @@ fn Funnel.check_order(self, at: Moment) fails OutOfOrder {
 // A key's steps and cancels from its first start on. Any before that can't be part of an attempt.
 spec fn Funnel.events_of(self, key: K) -> [Event] {
   if @participants.get(key) is some(participant) { participant.events } else { [] }
+}
+
+// The keys that `selection` picks, as they stand at `now`, in the order that they entered.
+spec fn Funnel.selected(self, now: Moment, selection: Selection) -> [Member] {
+  @selected_before(@participants.size, now, selection)
+}
+
+spec fn Funnel.selected_before(self, end: Int, now: Moment, selection: Selection) -> [Member] {
+  claim every member in result {
+    0 <= member.position < min(end, @participants.size)
+      and member.entry == @entries.list[member.position]
+      and member.segment == @entries.segment_at(member.position)
+      and member.standing == @participants.value_at(member.position).standing(@plan, now)
+      and member.standing.fits(@plan.steps.size)
+  }
+
+  // With no limits, nobody is left out.
+  claim if selection == Selection.all() and 0 <= end <= @participants.size {
+    result.size == end and every i, member in result { member.position == i }
+  }
+
+  claim every i, member in result {
+    every earlier in 0..i { result[earlier].position < member.position }
+  }
+
+  if not 0 < end <= @participants.size { return [] }
+
+  position = end - 1
+  earlier = @selected_before(position, now, selection)
+  (entry, segment) = (@entries.list[position], @entries.segment_at(position))
+  if not selection.picks(entry.at, segment) { return earlier }
+
+  earlier + [
+    Member {
+      position,
+      entry,
+      segment,
+      standing: @participants.value_at(position).standing(@plan, now),
+    },
+  ]
+}
+
+// Whether `listed` has each of `keys`, in order, and no other.
+spec fn Funnel.is_list_of(self, listed: [ListedKey<K>], keys: [Member]) -> Bool {
+  listed.size == keys.size and every i, member in keys {
+    listed[i].key == @participants.keys().get(member.position)
+      and listed[i].entered == member.entry.at
+      and listed[i].segment == member.segment
+      and listed[i].standing == member.standing
+  }
 }

@@ -13,6 +13,13 @@ pub InvalidPeriod is Shown {
 pub fn beginning_of(at: Moment, length: Duration, origin: Moment) -> Moment {
   require length > 0s
 
+  // The period that holds `at` begins this many whole lengths after the origin.
+  spec lengths = (at.micros() - origin.micros()).floor_div(length.micros())
+  spec exact = origin.micros() + lengths * length.micros()
+
+  claim result.micros() == max(exact, -(1 << 59))
+  claim result <= at and at - result < length
+
   // The time between two Moments is exact, so only the result can be clamped.
   at - (at - origin).micros().floor_mod(length.micros()) * 1us
 }

@@ -56,6 +56,16 @@ pub spec fn Report.has_time_for_each_finisher(self) -> Bool {
     and last.reached == if @finish_times is some(times) { times.sorted.size } else { 0 }
 }
 
+// Whether this is the report on exactly `standings`, and keeps every rule above.
+pub spec fn Report.is_report_of(self, steps: [Text], standings: [Standing]) -> Bool {
+  @steps.size == steps.size
+    and (every step, count in @steps { count.name == steps[step] })
+    and are_counts_of(@steps, standings)
+    and @adds_up()
+    and @times_finishers(standings)
+    and @has_time_for_each_finisher()
+}
+
 pub fn tally(steps: [Text], take standings: List<Standing>) -> Report {
   spec all_fit = every standing in old standings { standing.fits(steps.size) }
 
@@ -65,6 +75,7 @@ pub fn tally(steps: [Text], take standings: List<Standing>) -> Report {
   claim if all_fit { result.adds_up() }
   claim result.times_finishers(old standings)
   claim if all_fit and steps.size > 0 { result.has_time_for_each_finisher() }
+  claim if all_fit and steps.size > 0 { result.is_report_of(steps, old standings) }
 
   var counts = steps.map(name => StepCount { name })
   for done, standing in standings {
