@@ -36,3 +36,13 @@ pub fn Entries.is_selected(self, position: Int, selection: Selection) -> Bool {
 
   selection.picks(@list[position].at, @segment_at(position))
 }
+
+// Files each value under its segment's text, in place of its number.
+pub fn Entries.name_segments<V: Owned>(self, take numbered: Map<Size, V>) -> Map<Text, V> {
+  var named = Map<Text, V>()
+  for number in 0..@segments.size {
+    if numbered.swap_remove(number) is some(value) { named[@segments.key_at(number)] = value }
+  }
+
+  named
+}

@@ -7,6 +7,7 @@ pub module
 
 must not panic
 
+import ./breakdown
 import ./entries { Entries, Entry }
 import ./finish_times
 import ./history { Event }
@@ -229,11 +230,10 @@ pub fn Funnel.by_period(
   @check_order(now)
   if length <= 0s { fail InvalidPeriod { length } }
 
-  // Keys enter in time order, so the groups are already oldest first.
   groups = @grouped(now, selection, entry => periods.beginning_of(entry.at, length, origin))
   var parts = List<PeriodReport>()
-  for (beginning, standings) in take groups.into_list() {
-    parts.push(PeriodReport { beginning, report: report.tally(@plan.steps, standings) })
+  for (beginning, counted) in take breakdown.tally_each(@plan.steps, groups) {
+    parts.push(PeriodReport { beginning, report: counted })
   }
 
   parts
@@ -248,17 +248,14 @@ pub fn Funnel.by_segment(
   claim fails == (@latest is some(latest) and now < latest)
 
   @check_order(now)
-  var groups = @grouped(now, selection, entry => entry.segment)
+
+  // Grouping by a segment's number takes the same time however long its text is.
+  groups = @entries.name_segments(@grouped(now, selection, entry => entry.segment))
   var parts = List<SegmentReport>()
-  for number in 0..@entries.segments.size {
-    standings = groups.swap_remove(number) else continue
-    parts.push(SegmentReport {
-      segment: @entries.segments.key_at(number),
-      report: report.tally(@plan.steps, standings),
-    })
+  for (segment, counted) in take breakdown.tally_each(@plan.steps, groups) {
+    parts.push(SegmentReport { segment, report: counted })
   }
 
-  parts.sort_by(part => part.segment[..])
   parts
 }
 
