@@ -3,16 +3,116 @@
 import ./progress { Standing }
 import ./report { Report }
 
+// A key, as the claims see it.
+pub data Labeled<Label: Key + Copy + Owned> { label: Label, standing: Standing }
+
+// The standings of those `keys` that have this label.
+pub spec fn group_of<Label: Key + Copy + Owned>(
+  keys: [Labeled<Label>],
+  label: Label,
+) -> [Standing] {
+  keys.filter(key => key.label == label).map(key => key.standing)
+}
+
+// Whether `groups` has the standings of each label's keys, and no label that has none.
+pub spec fn are_groups_of<Label: Key + Copy + Owned>(
+  groups: Map<Label, List<Standing>>,
+  keys: [Labeled<Label>],
+) -> Bool {
+  opaque
+
+  (every key in keys { groups.has(key.label) })
+    and every label, group in groups { group.size > 0 and group == group_of(keys, label) }
+}
+
+// Whether the parts are in order, each key is in exactly one, and each is the report on its keys.
+pub spec fn is_breakdown_of<Label: Key + Copy + Owned + Ordered>(
+  parts: [(Label, Report)],
+  steps: [Text],
+  keys: [Labeled<Label>],
+) -> Bool {
+  opaque
+
+  (every i, part in parts {
+    every earlier in 0..i { parts[earlier].0 < part.0 }
+  })
+    and (every key in keys {
+      any part in parts { part.0 == key.label }
+    })
+    and every part in parts {
+      group_of(keys, part.0).size > 0 and part.1.is_report_of(steps, group_of(keys, part.0))
+    }
+}
+
 // A report on each group, in the order of their labels.
 pub fn tally_each<Label: Key + Copy + Owned + Ordered>(
   steps: [Text],
   take groups: Map<Label, List<Standing>>,
+  keys: ProofOnly<List<Labeled<Label>>>,
 ) -> List<(Label, Report)> {
+  spec is_sound = steps.size > 0
+    and are_groups_of(old groups, keys)
+    and every key in keys { key.standing.fits(steps.size) }
+
+  claim if is_sound { is_breakdown_of(result, steps, keys) }
+
   var sorted = groups.into_list()
   sorted.sort_with((a, b) => a.0 < b.0)
 
   var parts = List<(Label, Report)>()
-  for (label, standings) in take sorted { parts.push((label, report.tally(steps, standings))) }
+  spec all = sorted
+  prove every i, group in all {
+    every earlier in 0..i { all[earlier].0 < group.0 }
+  }
+
+  prove if is_sound {
+    every key in keys {
+      any group in all { group.0 == key.label }
+    }
+  }
+
+  prove if is_sound {
+    every group in all { group.1.size > 0 and group.1 == group_of(keys, group.0) }
+  }
+
+  for done, (label, standings) in take sorted {
+    invariant parts.size == done
+    invariant every i, part in parts { part.0 == all[i].0 }
+    invariant if is_sound {
+      every part in parts { part.1.is_report_of(steps, group_of(keys, part.0)) }
+    }
+
+    prove if is_sound { standings == group_of(keys, label) }
+    prove if is_sound {
+      every standing in standings { standing.fits(steps.size) }
+    }
+
+    parts.push((label, report.tally(steps, standings)))
+  }
 
   parts
+}
+
+// One more key joins its own label's group, and no other.
+pub proof fn one_more_key<Label: Key + Copy + Owned>(
+  before: Map<Label, List<Standing>>,
+  after: Map<Label, List<Standing>>,
+  keys: [Labeled<Label>],
+  label: Label,
+  standing: Standing,
+) {
+  require are_groups_of(before, keys)
+  require after.get(label) is some(group) and group == (before.get(label) else []) + [standing]
+  require every other: Label {
+    other == label or identical(after.get(other), before.get(other))
+  }
+
+  claim are_groups_of(after, keys + [Labeled { label, standing }])
+
+  prove every other: Label {
+    group_of(keys + [Labeled { label, standing }], other)
+      == if other == label { group_of(keys, other) + [standing] } else { group_of(keys, other) }
+  }
+
+  prove before.has(label) or group_of(keys, label).size == 0
 }

@@ -39,10 +39,36 @@ pub fn Entries.is_selected(self, position: Int, selection: Selection) -> Bool {
 
 // Files each value under its segment's text, in place of its number.
 pub fn Entries.name_segments<V: Owned>(self, take numbered: Map<Size, V>) -> Map<Text, V> {
+  claim @are_named(old numbered, result)
+
   var named = Map<Text, V>()
   for number in 0..@segments.size {
+    invariant every later: Size {
+      later < number or identical(numbered.get(later), (old numbered).get(later))
+    }
+
+    invariant every name: Text {
+      identical(
+        named.get(name),
+        if @segments.position(name) is some(found) and found < number {
+          (old numbered).get(found)
+        } else {
+          none
+        },
+      )
+    }
+
     if numbered.swap_remove(number) is some(value) { named[@segments.key_at(number)] = value }
   }
 
   named
+}
+
+pub spec fn Entries.are_named<V: Owned>(self, numbered: Map<Size, V>, named: Map<Text, V>) -> Bool {
+  every name: Text {
+    identical(
+      named.get(name),
+      if @segments.position(name) is some(number) { numbered.get(number) } else { none },
+    )
+  }
 }

@@ -7,7 +7,7 @@ pub module
 
 must not panic
 
-import ./breakdown
+import ./breakdown { Labeled, are_groups_of, is_breakdown_of }
 import ./entries { Entries, Entry }
 import ./finish_times
 import ./history { Event }
@@ -226,13 +226,28 @@ pub fn Funnel.by_period(
   selection: Selection = Selection.all(),
 ) -> List<PeriodReport> fails OutOfOrder | InvalidPeriod {
   claim fails == ((@latest is some(latest) and now < latest) or length <= 0s)
+  claim if succeeds {
+    is_breakdown_of(
+      result.map(part => (part.beginning, part.report)),
+      @plan.steps,
+      members.by_period(@selected(now, selection), length, origin),
+    )
+  }
 
   @check_order(now)
   if length <= 0s { fail InvalidPeriod { length } }
 
   groups = @grouped(now, selection, entry => periods.beginning_of(entry.at, length, origin))
+  reports = breakdown.tally_each(
+    @plan.steps,
+    groups,
+    proof_only(members.by_period(@selected(now, selection), length, origin)),
+  )
+  spec all = reports
   var parts = List<PeriodReport>()
-  for (beginning, counted) in take breakdown.tally_each(@plan.steps, groups) {
+  for done, (beginning, counted) in take reports {
+    invariant identical(parts.map(part => (part.beginning, part.report)), all[..done])
+
     parts.push(PeriodReport { beginning, report: counted })
   }
 
@@ -246,13 +261,32 @@ pub fn Funnel.by_segment(
   selection: Selection = Selection.all(),
 ) -> List<SegmentReport> fails OutOfOrder {
   claim fails == (@latest is some(latest) and now < latest)
+  claim if succeeds {
+    is_breakdown_of(
+      result.map(part => (part.segment, part.report)),
+      @plan.steps,
+      members.by_segment(@selected(now, selection)),
+    )
+  }
 
   @check_order(now)
 
   // Grouping by a segment's number takes the same time however long its text is.
-  groups = @entries.name_segments(@grouped(now, selection, entry => entry.segment))
+  numbered = @grouped(now, selection, entry => entry.segment)
+  spec before = numbered
+  groups = @entries.name_segments(numbered)
+  proof members.naming_keeps_groups(@entries, @selected(now, selection), before, groups)
+
+  reports = breakdown.tally_each(
+    @plan.steps,
+    groups,
+    proof_only(members.by_segment(@selected(now, selection))),
+  )
+  spec all = reports
   var parts = List<SegmentReport>()
-  for (segment, counted) in take breakdown.tally_each(@plan.steps, groups) {
+  for done, (segment, counted) in take reports {
+    invariant identical(parts.map(part => (part.segment, part.report)), all[..done])
+
     parts.push(SegmentReport { segment, report: counted })
   }
 
@@ -321,12 +355,26 @@ fn Funnel.grouped<K: Key + Copy + Owned, Label: Key + Copy + Owned>(
   selection: Selection,
   label_of: pure fn(Entry) -> Label,
 ) -> Map<Label, List<Standing>> {
+  claim are_groups_of(result, @selected(now, selection)
+    .map(key => Labeled { label: label_of(key.entry), standing: key.standing }))
+
   var groups = Map<Label, List<Standing>>()
+  spec var keys: [Labeled<Label>] = []
   for position in 0..@participants.size {
+    invariant are_groups_of(groups, keys)
+    invariant keys == @selected_before(position, now, selection)
+      .map(key => Labeled { label: label_of(key.entry), standing: key.standing })
+
     if not @entries.is_selected(position, selection) { continue }
 
     label = label_of(@entries.list[position])
-    groups.get_or_insert(label, []).push(@participants.value_at(position).standing(@plan, now))
+    standing = @participants.value_at(position).standing(@plan, now)
+    spec before = groups
+    groups.get_or_insert(label, []).push(standing)
+
+    // Without this, the proof takes a long search, which a user's release may repeat.
+    proof breakdown.one_more_key(before, groups, keys, label, standing)
+    spec keys += [Labeled { label, standing }]
   }
 
   groups

@@ -58,6 +58,8 @@ pub spec fn Report.has_time_for_each_finisher(self) -> Bool {
 
 // Whether this is the report on exactly `standings`, and keeps every rule above.
 pub spec fn Report.is_report_of(self, steps: [Text], standings: [Standing]) -> Bool {
+  opaque
+
   @steps.size == steps.size
     and (every step, count in @steps { count.name == steps[step] })
     and are_counts_of(@steps, standings)
