@@ -116,3 +116,98 @@ pub proof fn one_more_key<Label: Key + Copy + Owned>(
 
   prove before.has(label) or group_of(keys, label).size == 0
 }
+
+// A breakdown's parts add up to the report on all of its keys.
+pub proof fn parts_add_up<Label: Key + Copy + Owned + Ordered>(
+  parts: [(Label, Report)],
+  steps: [Text],
+  keys: [Labeled<Label>],
+  whole: Report,
+) {
+  require is_breakdown_of(parts, steps, keys)
+  require whole.is_report_of(steps, keys.map(key => key.standing))
+
+  claim whole.is_total_of(parts.map(part => part.1))
+
+  spec reports = parts.map(part => part.1)
+  prove every part in parts { part.1.is_report_of(steps, group_of(keys, part.0)) }
+  prove every key in keys { parts.count(part => part.0 == key.label) == 1 }
+
+  prove every step, total in whole.steps {
+    total.reached == reports.sum(part => part.steps.get(step)?.reached else 0)
+  } by {
+    counts_add_up(
+      parts,
+      keys,
+      part => part.steps.get(step)?.reached else 0,
+      key => key.reached > step,
+    )
+  }
+
+  prove every step, total in whole.steps {
+    total.pending == reports.sum(part => part.steps.get(step)?.pending else 0)
+  } by {
+    counts_add_up(
+      parts,
+      keys,
+      part => part.steps.get(step)?.pending else 0,
+      key => key.reached == step + 1 and key.state is :pending(_),
+    )
+  }
+
+  prove every step, total in whole.steps {
+    total.expired == reports.sum(part => part.steps.get(step)?.expired else 0)
+  } by {
+    counts_add_up(
+      parts,
+      keys,
+      part => part.steps.get(step)?.expired else 0,
+      key => key.reached == step + 1 and key.state is :expired,
+    )
+  }
+
+  prove every step, total in whole.steps {
+    total.canceled == reports.sum(part => part.steps.get(step)?.canceled else 0)
+  } by {
+    counts_add_up(
+      parts,
+      keys,
+      part => part.steps.get(step)?.canceled else 0,
+      key => key.reached == step + 1 and key.state is :canceled,
+    )
+  }
+
+  prove every took: Duration {
+    whole.finishers_in(took) == reports.sum(part => part.finishers_in(took))
+  } by {
+    report.counts_finishers(whole, steps, keys.map(key => key.standing), took)
+    prove every part in parts {
+      part.1.finishers_in(took) == group_of(keys, part.0).count(key => key.state == :finished(took))
+    } by {
+      report.counts_finishers(part.1, steps, group_of(keys, part.0), took)
+    }
+
+    counts_add_up(parts, keys, part => part.finishers_in(took), key => key.state == :finished(took))
+  }
+}
+
+// If each part's `figure` counts its keys that pass a test, they add up to all the keys that do.
+proof fn counts_add_up<Label: Key + Copy + Owned>(
+  parts: [(Label, Report)],
+  keys: [Labeled<Label>],
+  figure: fn(Report) -> Int,
+  passes: fn(Standing) -> Bool,
+) {
+  require every key in keys { parts.count(part => part.0 == key.label) == 1 }
+  require every part in parts { figure(part.1) == group_of(keys, part.0).count(passes) }
+
+  claim parts.map(part => part.1).sum(figure) == keys.map(key => key.standing).count(passes)
+
+  sum_by_rows_or_columns(
+    parts,
+    keys,
+    (part, key) => Int(part.0 == key.label and passes(key.standing)),
+    part => figure(part.1),
+    key => Int(passes(key.standing)),
+  )
+}

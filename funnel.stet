@@ -234,10 +234,21 @@ pub fn Funnel.by_period(
     )
   }
 
-  @check_order(now)
-  if length <= 0s { fail InvalidPeriod { length } }
+  claim if succeeds {
+    @report(now, selection).is_total_of(result.map(part => part.report))
+  } by {
+    breakdown.parts_add_up(
+      result.map(part => (part.beginning, part.report)),
+      @plan.steps,
+      members.by_period(@selected(now, selection), length, origin),
+      @report(now, selection),
+    )
+  }
 
-  groups = @grouped(now, selection, entry => periods.beginning_of(entry.at, length, origin))
+  @check_order(now)
+  positive = periods.Length.of(length) else fail InvalidPeriod { length }
+
+  groups = @grouped(now, selection, entry => periods.beginning_of(entry.at, positive, origin))
   reports = breakdown.tally_each(
     @plan.steps,
     groups,
@@ -266,6 +277,17 @@ pub fn Funnel.by_segment(
       result.map(part => (part.segment, part.report)),
       @plan.steps,
       members.by_segment(@selected(now, selection)),
+    )
+  }
+
+  claim if succeeds {
+    @report(now, selection).is_total_of(result.map(part => part.report))
+  } by {
+    breakdown.parts_add_up(
+      result.map(part => (part.segment, part.report)),
+      @plan.steps,
+      members.by_segment(@selected(now, selection)),
+      @report(now, selection),
     )
   }
 

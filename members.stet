@@ -10,9 +10,11 @@ pub data Member { position: Int, entry: Entry, segment: Text, standing: Standing
 
 pub spec fn standings_of(members: [Member]) -> [Standing] { members.map(member => member.standing) }
 
-pub spec fn by_period(members: [Member], length: Duration, origin: Moment) -> [Labeled<Moment>] {
-  require length > 0s
-
+pub spec fn by_period(
+  members: [Member],
+  length: periods.Length,
+  origin: Moment,
+) -> [Labeled<Moment>] {
   members.map(member => Labeled {
     label: periods.beginning_of(member.entry.at, length, origin),
     standing: member.standing,

@@ -1,5 +1,7 @@
 // Divides all of time into periods of one length.
 
+pub type Length = Duration where it > 0s
+
 // Periods were to have this `length`, which is zero or less.
 pub data InvalidPeriod { length: Duration }
 
@@ -10,9 +12,7 @@ pub InvalidPeriod is Shown {
 }
 
 // When the period that holds `at` begins, or the first Moment if that's later.
-pub fn beginning_of(at: Moment, length: Duration, origin: Moment) -> Moment {
-  require length > 0s
-
+pub fn beginning_of(at: Moment, length: Length, origin: Moment) -> Moment {
   // The period that holds `at` begins this many whole lengths after the origin.
   spec lengths = (at.micros() - origin.micros()).floor_div(length.micros())
   spec exact = origin.micros() + lengths * length.micros()

@@ -68,6 +68,26 @@ pub spec fn Report.is_report_of(self, steps: [Text], standings: [Standing]) -> B
     and @has_time_for_each_finisher()
 }
 
+// Whether the counts and finish times of `parts`, taken together, are exactly this report's.
+pub spec fn Report.is_total_of(self, parts: [Report]) -> Bool {
+  opaque
+
+  (every step, total in @steps {
+    total.reached == parts.sum(part => part.steps.get(step)?.reached else 0)
+      and total.pending == parts.sum(part => part.steps.get(step)?.pending else 0)
+      and total.expired == parts.sum(part => part.steps.get(step)?.expired else 0)
+      and total.canceled == parts.sum(part => part.steps.get(step)?.canceled else 0)
+  })
+    and every took: Duration {
+      @finishers_in(took) == parts.sum(part => part.finishers_in(took))
+    }
+}
+
+// How many finishers took exactly so long.
+pub spec fn Report.finishers_in(self, took: Duration) -> Int {
+  if @finish_times is some(times) { times.sorted.count_of(took) } else { 0 }
+}
+
 pub fn tally(steps: [Text], take standings: List<Standing>) -> Report {
   spec all_fit = every standing in old standings { standing.fits(steps.size) }
 
@@ -136,4 +156,30 @@ fn count_key(edit counts: [StepCount], standing: Standing) {
       :canceled => count.canceled += 1
     }
   }
+}
+
+pub proof fn counts_finishers(
+  counted: Report,
+  steps: [Text],
+  standings: [Standing],
+  took: Duration,
+) {
+  require counted.is_report_of(steps, standings)
+
+  claim counted.finishers_in(took) == standings.count(key => key.state == :finished(took))
+
+  spec durations =
+    standings.filter_map(key => if key.state is :finished(time) { time } else { none })
+  prove are_times_of(counted.finish_times, durations)
+  counts_durations(standings, took)
+  if counted.finish_times is some(times) { permutation_count_of(times.sorted, durations, took) }
+}
+
+proof fn counts_durations(standings: [Standing], took: Duration) {
+  spec durations =
+    standings.filter_map(key => if key.state is :finished(time) { time } else { none })
+
+  claim durations.count_of(took) == standings.count(key => key.state == :finished(took))
+
+  if standings.size > 0 { counts_durations(standings[..standings.size - 1], took) }
 }
