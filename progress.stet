@@ -20,6 +20,10 @@ pub type State =
 pub type StateKind = finished | pending | expired | canceled
 
 pub fn State.kind(self) -> StateKind {
+  claim (result is :finished) == (self is :finished(_))
+    and (result is :pending) == (self is :pending(_))
+  claim (result is :expired) == (self is :expired)
+
   match self {
     :finished(_) => :finished
     :pending(_) => :pending
@@ -30,6 +34,10 @@ pub fn State.kind(self) -> StateKind {
 
 // Whether the key has done exactly `reached` steps and is in `state`. None matches anything.
 pub fn Standing.matches(self, reached: Int?, state: StateKind?) -> Bool {
+  claim result
+    == ((if reached is some(steps) { @reached == steps })
+      and (if state is some(kind) { @state.kind() == kind }))
+
   (reached is none or reached == @reached) and (state is none or state == @state.kind())
 }
 
