@@ -187,21 +187,21 @@ pub fn Funnel.report(self, now: Moment, selection: Selection = Selection.all()) 
   }
 
   @check_order(now)
-  var standings = List<Standing>()
-  standings.reserve(@participants.size)
+  var tally = report.Tally(@plan.steps)
   for position in 0..@participants.size {
-    invariant standings == standings_of(@selected_before(position, now, selection))
+    invariant tally.size <= position
+    invariant tally.is_of(@plan.steps, standings_of(@selected_before(position, now, selection)))
 
     if not @entries.is_selected(position, selection) { continue }
 
-    standings.push(@participants.value_at(position).standing(@plan, now))
+    tally.add(@participants.value_at(position).standing(@plan, now))
   }
 
   prove if selection == Selection.all() {
-    standings == @participants.values().map(participant => participant.standing(@plan, now))
+    tally.standings == @participants.values().map(participant => participant.standing(@plan, now))
   }
 
-  report.tally(@plan.steps, standings)
+  tally.finish()
 }
 
 // Where a key stands at `now`, or none if it has never done the first step.

@@ -88,39 +88,81 @@ pub spec fn Report.finishers_in(self, took: Duration) -> Int {
   if @finish_times is some(times) { times.sorted.count_of(took) } else { 0 }
 }
 
-pub fn tally(steps: [Text], take standings: List<Standing>) -> Report {
-  spec all_fit = every standing in old standings { standing.fits(steps.size) }
+pub fn tally(steps: [Text], standings: [Standing]) -> Report {
+  spec all_fit = every standing in standings { standing.fits(steps.size) }
 
   claim result.steps.size == steps.size
   claim every step, count in result.steps { count.name == steps[step] }
-  claim are_counts_of(result.steps, old standings)
+  claim are_counts_of(result.steps, standings)
   claim if all_fit { result.adds_up() }
-  claim result.times_finishers(old standings)
+  claim result.times_finishers(standings)
   claim if all_fit and steps.size > 0 { result.has_time_for_each_finisher() }
-  claim if all_fit and steps.size > 0 { result.is_report_of(steps, old standings) }
+  claim if all_fit and steps.size > 0 { result.is_report_of(steps, standings) }
 
-  var counts = steps.map(name => StepCount { name })
+  var running = Tally(steps)
   for done, standing in standings {
-    // No list of keys is long enough to overflow a count.
-    invariant counts.all(count => count.is_within(done))
+    invariant running.size == done
+    invariant running.is_of(steps, standings[..done])
 
-    // The prover can find these, but only by a long search, which a user's release may repeat.
-    invariant counts.size == steps.size
-    invariant are_counts_of(counts, standings[..done])
-
-    count_key(edit counts, standing)
+    running.add(standing)
   }
 
-  durations = standings.filter_map(standing => standing.took())
+  running.finish()
+}
+
+// A report in the making. It takes one key at a time, so they needn't all be held in a list.
+pub type Tally {
+  counts: List<StepCount>,
+  durations: List<Duration> = [],
+  // How many keys it has taken. No funnel has enough of them to overflow a count.
+  pub readonly size: Size = 0,
+  pub readonly steps: ProofOnly<List<Text>>,
+  pub readonly standings: ProofOnly<List<Standing>> = proof_only([]),
+} where counts.all(count => count.is_within(size))
+  claim @counts.size == @steps.size and every step, count in @counts { count.name == @steps[step] }
+  claim are_counts_of(@counts, @standings)
+  claim @durations.size == @standings.count(key => key.state is :finished(_))
+  claim @durations
+    == @standings.filter_map(key => if key.state is :finished(took) { took } else { none })
+
+pub spec fn Tally.is_of(self, steps: [Text], standings: [Standing]) -> Bool {
+  @steps == steps and @standings == standings
+}
+
+pub fn Tally.new(steps: [Text]) -> Tally {
+  claim result.size == 0
+  claim result.is_of(steps, [])
+
+  Tally { counts: steps.map(name => StepCount { name }), steps: proof_only(steps) }
+}
+
+pub fn Tally.add(edit self, standing: Standing) {
+  require @size < Size.largest()
+
+  claim @size == old @size + 1
+  claim @is_of(old @steps, old @standings + [standing])
+
+  count_key(edit @counts, standing)
+  if standing.took() is some(took) { @durations.push(took) }
+  @size += 1
+  @standings = proof_only(@standings + [standing])
+}
+
+pub fn Tally.finish(take self) -> Report {
+  spec all_fit = every standing in old @standings { standing.fits(old @steps.size) }
+
+  claim result.steps == old @counts and result.times_finishers(old @standings)
+  claim if all_fit { result.adds_up() }
+  claim if all_fit and old @steps.size > 0 { result.is_report_of(old @steps, old @standings) }
 
   // Without this step, the proof that each finisher has a time takes a long search.
   prove if all_fit {
-    durations.size == standings.count(key => key.reached > steps.size - 1)
+    @durations.size == @standings.count(key => key.reached > @steps.size - 1)
+  } by {
+    count_same(@standings, key => key.state is :finished(_), key => key.reached > @steps.size - 1)
   }
 
-  // The sort needs room of its own, so this keeps the peak down.
-  standings = []
-  Report { steps: counts, finish_times: finish_times.summarize(durations) }
+  Report { steps: take @counts, finish_times: finish_times.summarize(take @durations) }
 }
 
 fn StepCount.is_within(self, limit: Int) -> Bool {

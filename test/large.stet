@@ -62,7 +62,7 @@ fn main() -> u8 {
     return 1
   }
 
-  // The README gives about 115 MB.
+  // The README gives 120 to 140 MB.
   if peak_bytes() - baseline > 160 * order_count {
     Log.line("a million orders took {peak_bytes() - baseline} bytes")
     return 1

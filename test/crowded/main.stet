@@ -26,17 +26,11 @@ fn a_year_of_orders() -> Funnel<Int> {
   orders
 }
 
-// The best of several runs, since a busy machine can hold up any one of them. `question` returns
-// whether its answer was right.
-fn best_time<E>(question: fn() -> Bool fails E) -> Duration fails E {
-  var best = year
-  for _ in 0..7 {
-    start = Clock.monotonic()
-    if not question() { panic("an answer about a million orders is wrong") }
-    best = min(best, Clock.monotonic() - start)
-  }
-
-  best
+// `question` returns whether its answer was right.
+fn time_of<E>(question: fn() -> Bool fails E) -> Duration fails E {
+  start = Clock.monotonic()
+  if not question() { panic("an answer about a million orders is wrong") }
+  Clock.monotonic() - start
 }
 
 fn main() -> u8 {
@@ -55,20 +49,30 @@ fn main() -> u8 {
     return 1
   }
 
-  report = best_time(() => orders.report(now).steps[2].reached == delivery_count)
-  by_hour = best_time(() => {
-    parts = orders.by_period(now, 1h, Moment.epoch())
-    parts.size == 365 * 24 and parts.sum(part => part.report.steps[2].reached) == delivery_count
-  })
+  // The best of several turns, since a busy machine can hold up any one of them.
+  var report = year, by_hour = year, by_segment = year
+  for _ in 0..20 {
+    report = min(report, time_of(() => orders.report(now).steps[2].reached == delivery_count))
+    by_hour = min(by_hour, time_of(() => {
+      parts = orders.by_period(now, 1h, Moment.epoch())
+      parts.size == 365 * 24 and parts.sum(part => part.report.steps[2].reached) == delivery_count
+    }))
 
-  by_segment = best_time(() => {
-    parts = orders.by_segment(now)
-    parts.size == 10 and parts.all(part => part.report.steps[2].reached == delivery_count / 10)
-  })
+    by_segment = min(by_segment, time_of(() => {
+      parts = orders.by_segment(now)
+      parts.size == 10 and parts.all(part => part.report.steps[2].reached == delivery_count / 10)
+    }))
+  }
 
-  // Each takes up to two reports' time.
+  // Each takes two or three reports' time.
   if max(by_hour, by_segment) > report * 5 {
     Log.line("a report took {report}, but {by_hour} by the hour and {by_segment} by segment")
+    return 1
+  }
+
+  if orders.list(now).size != order_count
+      or orders.list(now, state: :pending).size != order_count - delivery_count {
+    Log.line("a list of a million orders is wrong")
     return 1
   }
 
