@@ -21,3 +21,6 @@ None.
 15. Each selected key is in exactly one part of a breakdown, and no part is empty. So the parts' counts and finish times together are exactly those of the selection's report.
 16. Unless narrowed, a list has exactly the keys that the selection's report counts, once each, in the order that their entries were fed, and with the standing that each has when asked about alone.
 17. A question changes nothing, and is refused at a time before `latest`.
+
+## Other rules
+- A breakdown by period whose time and length are both wrong is refused as out of time order.

@@ -1,5 +1,5 @@
 # funnel
-A Stet package that counts how far keyed participants get through an ordered series of steps within a deadline. It reports how many reached each step, where they dropped out and how long the finishers took. It keeps at most one timestamp per step for each key, and never the events.
+A Stet package that counts how far keyed participants get through an ordered series of steps within a deadline. It reports how many reached each step, where they dropped out and how long the finishers took, for all the keys or by when and in which segment they entered, and it lists who stalled. It keeps at most one timestamp per step for each key, and never the events.
 
 Add it to your program with `stet add DIR acme/funnel`, where DIR is this folder and `acme` is any scope that you like.
 
@@ -36,12 +36,16 @@ demo/main.stet is a longer example, with a refund and a second attempt.
 | Call | What it does |
 |-|-|
 | `Funnel<K>.new(steps, allowance, cancels)` | Declares a funnel whose keys have the type K. `cancels` may be left out. It fails with `InvalidPlan` if there are no steps, the allowance is negative, or an event is both a step and a cancel. |
-| `record(key, event, at)` | Feeds in one event. |
-| `report(now)` | Returns `steps`, with each one's `name`, `reached`, `pending`, `expired`, `canceled` and `lost()`, and `finish_times`, which is none until somebody has finished. |
+| `record(key, event, at, segment)` | Feeds in one event. `segment` is any text, and may be left out. |
+| `report(now, selection)` | Returns `steps`, with each one's `name`, `reached`, `pending`, `expired`, `canceled` and `lost()`, and `finish_times`, which is none until somebody has finished. |
+| `by_period(now, length, origin, selection)` | Returns a `beginning` and a `report` for each period in which a selected key entered, oldest first. It fails with `InvalidPeriod` if `length` is zero or less. |
+| `by_segment(now, selection)` | Returns a `segment` and a `report` for each segment that has a selected key, in byte order. |
+| `list(now, selection, reached, state)` | Returns each selected `key`, with when it `entered`, its `segment` and its `standing`, in the order that their entries were fed. `reached` narrows it to those that reached exactly so many steps, and `state` to `:finished`, `:pending`, `:expired` or `:canceled`. Either may be left out. |
+| `Selection(from, before, segment)` | Picks the keys that entered at or after `from`, before `before` and in `segment`. Any of them may be left out, and then limits nothing. It fails with `InvalidSelection` if `before` is earlier than `from`. A question with no selection, or with `Selection.all()`, is about every key. |
 | `standing(key, now)` | Returns how many steps one key has `reached`, and its `state`: `:finished(took)`, `:pending(deadline)`, `:expired` or `:canceled`. It's none if the key has never started. |
 | `latest` | The time of the last step or cancel that was taken, whether or not its key has started. It's none before the first. |
 
-Time order is for the whole feed: recording a step or a cancel, `report` and `standing` fail with `OutOfOrder` if their time is before `latest`. Asking changes nothing, and supposes that you've fed in every event up to `now`. So for a feed that lags behind the clock, ask at `latest`.
+Time order is for the whole feed: recording a step or a cancel, and asking any question, fail with `OutOfOrder` if their time is before `latest`. Asking changes nothing, and supposes that you've fed in every event up to `now`. So for a feed that lags behind the clock, ask at `latest`.
 
 `finish_times` has `fastest()`, `median()`, `mean()`, `percentile(percent)`, `slowest()` and the whole `sorted` list. A percentile is always one finisher's time, so the median of an even number is the faster of the middle two.
 
@@ -54,7 +58,57 @@ Time order is for the whole feed: recording a step or a cancel, `report` and `st
 - A lost key's reason comes from its furthest attempt, which is the one that did the most steps, and of several such, the one that began last. The key is canceled if a cancel came while that attempt had time, and otherwise it's expired. So an order that's paid, refunded and then left in a new cart is canceled after payment.
 - A key finishes once, and is timed from the latest start that led to that finish.
 
-Every key that has started is remembered, so that it can't count twice. A million Int keys in a funnel of three steps took about 115 MB and under half a second, with their report. A funnel lives in memory, and can't be saved.
+Every key that has started is remembered, so that it can't count twice. So is each segment that a key entered in, once. A million Int keys in three steps and ten segments took 120 to 140 MB and under half a second, with their report. A breakdown of them took two or three reports' time, even a year's by the hour. Each part of a breakdown is a whole report, though, so one with a part for every key takes far longer. A funnel lives in memory, and can't be saved.
+
+A development build takes up to 20 MB more. With many keys, it may also note that testing a `where` in `Entries.push` is slow. That one is proved, so a plain build or a release never tests it.
+
+## Finding a bad day
+This finds the day on which the smallest share of orders paid, tells the app from the web, and lists the orders to chase.
+
+```stet
+import acme/funnel { Funnel, Report, Selection }
+
+fn share_paid(report: Report) -> F64 { F64(report.steps[1].reached) / F64(report.steps[0].reached) }
+
+fn main() {
+  var orders = Funnel<Int>.new(["cart", "payment", "delivery"], 72h, cancels: ["refund"])
+
+  // There are four orders a day, and on Tuesday the app's payments fail.
+  monday = Moment.from_seconds(1_799_020_800)
+  for order in 0..12 {
+    (at, segment) = (monday + order * 6h, if order % 2 == 0 { "app" } else { "web" })
+    orders.record(order, "cart", at, segment)
+    if order / 4 != 1 or segment == "web" { orders.record(order, "payment", at + 5m) }
+  }
+
+  now = monday + 72h
+  days = orders.by_period(now, 24h, origin: monday)
+  worst = days.min_by(day => share_paid(day.report)) else return
+  Console.print("worst day: {worst.beginning}")
+
+  that_day = Selection(from: worst.beginning, before: worst.beginning + 24h)
+  for part in orders.by_segment(now, that_day) {
+    Console.print("{part.segment}: {100.0 * share_paid(part.report)}% paid")
+  }
+
+  for order in orders.list(now, that_day, reached: 1) {
+    Console.print("chase order {order.key}, from the {order.segment} at {order.entered}")
+  }
+}
+```
+```text
+worst day: 2027-01-05T00:00:00.000Z
+app: 0% paid
+web: 100% paid
+chase order 4, from the app at 2027-01-05T00:00:00.000Z
+chase order 6, from the app at 2027-01-05T12:00:00.000Z
+```
+- A key enters when it first does the first step. Its segment is the one given with that event, or the empty text if none was. Neither its entry time nor its segment ever changes, even when it starts again.
+- Segments are compared exactly, and selecting the empty one picks the keys that were given none. A selection whose two times are equal picks nobody.
+- All of a selected key's events count, even those after the selection's or the period's end. So **an old period's counts can still change when a key starts again**, however long ago its allowance ran out.
+- Periods begin at the origin and at every whole number of lengths before or after it. Each includes its beginning and not its end. One that would begin before the first Moment is shown as beginning then.
+- **Periods have a fixed length, so they don't follow calendar months or clock changes.** For a month or a local day, ask for a report on a selection.
+- A selection's times and an origin may be any times at all, even before `latest` or after `now`.
 
 ## Dates in the future
 A step or a cancel that's dated far ahead still moves `latest` on, even if its key has never started. The package has no clock, and can't tell it from a quiet spell. Every step, cancel and question that's dated before it is then refused, and the only cure is to feed a new funnel without it. So check each event against your own clock before you record it:
@@ -99,10 +153,15 @@ These hold for any steps and any feed. history.stet has the definitions that the
 - The time that `standing` gives for a finisher runs from the latest start that led to its first finish.
 - `finish_times` has each finisher's own time, once, and no other, from the fastest to the slowest. So it has as many times as the last step's count, and is none just when that's 0.
 - `fastest()`, `slowest()` and `mean()` are the least, the greatest and the average of those times, to the microsecond below. A percentile, such as the median, is the shortest of them that at least that share of the finishers were within.
+- A key's entry time and segment are those of its first start, and no later event changes them or the order of entry.
+- A selection's report counts exactly the keys whose entries are within its limits. All that's said above of a report holds for it, and for each part of a breakdown.
+- Each selected key is in exactly one part of a breakdown: that of its segment, or of the period that holds its entry time. No part is empty, and they're in order. The parts' counts and finish times together are exactly those of the selection's report.
+- Unless narrowed, a list has exactly the keys that the selection's report counts, and if narrowed, just those of them that match. Each is there once, in the order of entry, with its entry time, its segment and the standing that it has when asked about alone.
+- A selection is refused exactly when it ends before it begins.
 - A declaration is refused exactly when it has no steps, a negative allowance or an event that's both a step and a cancel.
-- A step, a cancel or a question is refused exactly when its time is before `latest`. A refused event changes nothing, and a step or a cancel that's taken sets `latest` to its time.
+- A step, a cancel or a question is refused exactly when its time is before `latest`, or it asks for periods whose length is zero or less. A refused event changes nothing, and a step or a cancel that's taken sets `latest` to its time.
 - Any other event is never refused and changes nothing, `latest` included. So adding or removing such events, anywhere and with any dates, changes no answer.
-- A key holds fewer start times than there are steps. Besides those, an event changes only its key's count of steps, whether its furthest attempt was canceled, its finish time and `latest`.
+- A key holds fewer start times than there are steps, and one entry time. Besides those, an event changes only its key's count of steps, whether its furthest attempt was canceled, how long it took, its segment as it enters, and `latest`.
 - No call panics: no index is out of range, no division is by zero and no count overflows.
 
 ### Where the proofs stop
@@ -112,7 +171,9 @@ These hold for any steps and any feed. history.stet has the definitions that the
 - A `percent` outside 0 to 100 is the caller's mistake. Where your code isn't proved to keep it in range, that's checked at run time, and panics.
 
 ## What's only tested
-- Memory in bytes. A key's later events allocate nothing once it has been as far as it goes (tests/memory.tests). In a built program, five million events for one key take under 2 MB, and a million keys under 160 MB (test/large.stet).
-- What a refusal holds and says: which `InvalidPlan` it is, the times in an `OutOfOrder`, and the messages.
+- Memory in bytes. A key's later events allocate nothing once it has been as far as it goes (tests/memory.tests). In a built program, five million events for one key take under 2 MB, and a million keys under 160 MB (test/large.stet). So do a million in ten segments, on the feed that we've found to take the most (test/crowded.sh).
+- Speed. A breakdown of those, by segment or by the hour for a year, takes no longer than five reports (test/crowded.sh).
+- What a refusal holds and says: which `InvalidPlan` it is, which of its two refusals `by_period` gives, the times in each, and the messages.
 - That the definitions in history.stet mean what this page says. The package is compared with a separate model that keeps every attempt (tests/model.tests).
-- That another project can use the package. test/user.sh adds it to a new one with no warning of unproved guards, and releases and runs both examples above, programs with seven kinds of key, and one under `must not panic`. test/guards.sh checks that no call has a guard that such a line could reject.
+- That a caller who names no segment or selection can still handle just `OutOfOrder`, pass `record` and `report` as functions, and keep a funnel in a constant (tests/callers.tests).
+- That another project can use the package. test/user.sh adds it to a new one with no warning of unproved guards, and releases and runs the three examples above, programs with seven kinds of key, and one under `must not panic`. test/guards.sh checks that no call has a guard that such a line could reject.

@@ -22,7 +22,7 @@ readme_block() {
 }
 
 # Each of the README's examples prints what the README says it does.
-for example in 1 2; do
+for example in 1 2 3; do
   readme_block stet $example > src/main.stet
   readme_block text $example > ../expected
   stet release > ../released 2>&1 || { cat ../released; exit 1; }
@@ -36,7 +36,7 @@ done
 
 # Each call can be released for each kind of key, even with a claim that relies on the package's.
 cat > src/main.stet <<'END'
-import acme/funnel { Funnel, Report }
+import acme/funnel { Funnel, Report, Selection }
 
 data Visit { site: Text, visitor: u64 }
 type Visitor = member(Int) | guest_of(Visitor)
@@ -51,11 +51,26 @@ fn report_of<K: Key + Copy + Owned>(orders: Funnel<K>, now: Moment) -> Report {
   orders.report(now)
 }
 
+// How many periods, segments and keys the app has.
+fn sizes_of<K: Key + Copy + Owned>(orders: Funnel<K>, now: Moment) -> (Int, Int, Int) {
+  app = Selection(segment: "app")
+  periods = orders.by_period(now, 1h, now, app)
+  (periods.size, orders.by_segment(now, app).size, orders.list(now, app).size)
+}
+
+// This has the release prove the breakdowns and the list, for a key that proved.stet leaves out.
+fn count_visitors(orders: Funnel<Visitor>, now: Moment) -> Int {
+  claim fails == (orders.latest is some(latest) and now < latest)
+
+  sizes_of(orders, now).2
+}
+
 fn check_out<K: Key + Copy + Owned>(key: K) {
   var orders = Funnel<K>.new(["cart", "payment"], 1h, cancels: ["quit"])
   now = Moment.epoch() + 5s
-  orders.record(key, "cart", Moment.epoch())
+  orders.record(key, "cart", Moment.epoch(), segment: "app")
   orders.record(key, "payment", now)
+  if sizes_of(orders, now) != (1, 1, 1) { return }
 
   report = report_of(orders, now)
   standing = orders.standing(key, now) else return
@@ -70,9 +85,11 @@ fn main() {
   check_out<(Text, Int)>(("A", 1))
   check_out<Visit>(Visit { site: "shop", visitor: 1 })
   check_out<Visitor>(:guest_of(:member(3)))
+  Console.print("{count_visitors(Funnel<Visitor>.new(["cart"], 1h), Moment.epoch())}")
 }
 END
 for _ in 1 2 3 4 5 6; do echo "2 5s 5s 5s"; done > ../expected
+echo 0 >> ../expected
 stet release
 out/main > ../printed
 diff ../expected ../printed
@@ -81,7 +98,7 @@ diff ../expected ../printed
 cat > src/main.stet <<'END'
 must not panic
 
-import acme/funnel { Funnel }
+import acme/funnel { Funnel, Selection }
 
 fn main() {
   var orders = Funnel<Text>.new(["cart", "payment"], 1h)
@@ -90,11 +107,14 @@ fn main() {
   orders.record("A-1", "payment", now)
 
   times = orders.report(now).finish_times else return
-  Console.print("{times.median()}")
+  early = Selection(before: now)
+  periods = orders.by_period(now, 1h, now, early)
+  sizes = [periods.size, orders.by_segment(now, early).size, orders.list(now, early).size]
+  Console.print("{times.median()} {sizes}")
 }
 END
 stet release
-test "$(out/main)" = 5s
+test "$(out/main)" = "5s [1, 1, 1]"
 
 # A type of key may have a single value, as when a program follows just one participant.
 cat > src/main.stet <<'END'
