@@ -109,11 +109,6 @@ pub proof fn one_more_key<Label: Key + Copy + Owned>(
 
   claim are_groups_of(after, keys + [Labeled { label, standing }])
 
-  prove every other: Label {
-    group_of(keys + [Labeled { label, standing }], other)
-      == if other == label { group_of(keys, other) + [standing] } else { group_of(keys, other) }
-  }
-
   prove before.has(label) or group_of(keys, label).size == 0
 }
 
@@ -131,6 +126,8 @@ pub proof fn parts_add_up<Label: Key + Copy + Owned + Ordered>(
 
   spec reports = parts.map(part => part.1)
   prove every part in parts { part.1.is_report_of(steps, group_of(keys, part.0)) }
+
+  // This is why they add up: no key is counted twice, or left out.
   prove every key in keys { parts.count(part => part.0 == key.label) == 1 }
 
   prove every step, total in whole.steps {
@@ -181,11 +178,6 @@ pub proof fn parts_add_up<Label: Key + Copy + Owned + Ordered>(
     whole.finishers_in(took) == reports.sum(part => part.finishers_in(took))
   } by {
     report.counts_finishers(whole, steps, keys.map(key => key.standing), took)
-    prove every part in parts {
-      part.1.finishers_in(took) == group_of(keys, part.0).count(key => key.state == :finished(took))
-    } by {
-      report.counts_finishers(part.1, steps, group_of(keys, part.0), took)
-    }
 
     counts_add_up(parts, keys, part => part.finishers_in(took), key => key.state == :finished(took))
   }

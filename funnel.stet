@@ -189,7 +189,6 @@ pub fn Funnel.report(self, now: Moment, selection: Selection = Selection.all()) 
   @check_order(now)
   var tally = report.Tally(@plan.steps)
   for position in 0..@participants.size {
-    invariant tally.size <= position
     invariant tally.is_of(@plan.steps, standings_of(@selected_before(position, now, selection)))
 
     if not @entries.is_selected(position, selection) { continue }

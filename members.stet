@@ -45,17 +45,10 @@ pub proof fn naming_keeps_groups(
 
   claim are_groups_of(named, by_segment(members))
 
-  spec by_number =
-    members.map(member => Labeled { label: member.entry.segment, standing: member.standing })
-  prove every member in members { numbered.has(member.entry.segment) }
-  prove every member in members { named.has(member.segment) }
   prove every name, group in named {
     group.size > 0 and group == group_of(by_segment(members), name)
   } by {
-    if entries.segments.position(name) is some(number) {
-      prove every member in members { (member.segment == name) == (member.entry.segment == number) }
-      same_group(members, name, number)
-    }
+    if entries.segments.position(name) is some(number) { same_group(members, name, number) }
   }
 }
 

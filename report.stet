@@ -101,7 +101,6 @@ pub fn tally(steps: [Text], standings: [Standing]) -> Report {
 
   var running = Tally(steps)
   for done, standing in standings {
-    invariant running.size == done
     invariant running.is_of(steps, standings[..done])
 
     running.add(standing)
@@ -210,11 +209,7 @@ pub proof fn counts_finishers(
 
   claim counted.finishers_in(took) == standings.count(key => key.state == :finished(took))
 
-  spec durations =
-    standings.filter_map(key => if key.state is :finished(time) { time } else { none })
-  prove are_times_of(counted.finish_times, durations)
   counts_durations(standings, took)
-  if counted.finish_times is some(times) { permutation_count_of(times.sorted, durations, took) }
 }
 
 proof fn counts_durations(standings: [Standing], took: Duration) {
