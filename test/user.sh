@@ -34,7 +34,7 @@ for example in 1 2 3; do
   if grep '^Proved' ../released; then exit 1; fi
 done
 
-# Each call can be released for each kind of key, even with a claim that relies on the package's.
+# A report can be released for each kind of key, even with a claim that relies on the package's.
 cat > src/main.stet <<'END'
 import acme/funnel { Funnel, Report, Selection }
 
@@ -51,26 +51,23 @@ fn report_of<K: Key + Copy + Owned>(orders: Funnel<K>, now: Moment) -> Report {
   orders.report(now)
 }
 
-// How many periods, segments and keys the app has.
-fn sizes_of<K: Key + Copy + Owned>(orders: Funnel<K>, now: Moment) -> (Int, Int, Int) {
+// A release proves these questions again for each type of key, which takes about ten seconds. So
+// they're only asked of the kind that proved.stet leaves out.
+fn break_down(key: Visitor) {
+  var orders = Funnel<Visitor>.new(["cart"], 1h)
+  now = Moment.epoch()
+  orders.record(key, "cart", now, segment: "app")
+
   app = Selection(segment: "app")
   periods = orders.by_period(now, 1h, now, app)
-  (periods.size, orders.by_segment(now, app).size, orders.list(now, app).size)
-}
-
-// This has the release prove the breakdowns and the list, for a key that proved.stet leaves out.
-fn count_visitors(orders: Funnel<Visitor>, now: Moment) -> Int {
-  claim fails == (orders.latest is some(latest) and now < latest)
-
-  sizes_of(orders, now).2
+  Console.print("{periods.size} {orders.by_segment(now, app).size} {orders.list(now, app).size}")
 }
 
 fn check_out<K: Key + Copy + Owned>(key: K) {
   var orders = Funnel<K>.new(["cart", "payment"], 1h, cancels: ["quit"])
   now = Moment.epoch() + 5s
-  orders.record(key, "cart", Moment.epoch(), segment: "app")
+  orders.record(key, "cart", Moment.epoch())
   orders.record(key, "payment", now)
-  if sizes_of(orders, now) != (1, 1, 1) { return }
 
   report = report_of(orders, now)
   standing = orders.standing(key, now) else return
@@ -85,11 +82,11 @@ fn main() {
   check_out<(Text, Int)>(("A", 1))
   check_out<Visit>(Visit { site: "shop", visitor: 1 })
   check_out<Visitor>(:guest_of(:member(3)))
-  Console.print("{count_visitors(Funnel<Visitor>.new(["cart"], 1h), Moment.epoch())}")
+  break_down(:guest_of(:member(3)))
 }
 END
 for _ in 1 2 3 4 5 6; do echo "2 5s 5s 5s"; done > ../expected
-echo 0 >> ../expected
+echo "1 1 1" >> ../expected
 stet release
 out/main > ../printed
 diff ../expected ../printed
@@ -123,8 +120,9 @@ import acme/funnel { Funnel }
 fn main() {
   var rollout = Funnel<()>.new(["build", "ship"], 1h)
   rollout.record((), "build", Moment.epoch())
-  Console.print("{rollout.report(Moment.epoch()).steps.map(step => step.reached)}")
+  reached = rollout.report(Moment.epoch()).steps.map(step => step.reached)
+  Console.print("{reached} {rollout.list(Moment.epoch()).size}")
 }
 END
 stet release
-test "$(out/main)" = "[1, 0]"
+test "$(out/main)" = "[1, 0] 1"
