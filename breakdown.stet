@@ -44,15 +44,24 @@ pub spec fn is_breakdown_of<Label: Key + Copy + Owned + Ordered>(
     }
 }
 
+// Whether `groups` are those of `keys`, whose standings all fit the steps.
+pub spec fn can_tally<Label: Key + Copy + Owned>(
+  steps: [Text],
+  groups: Map<Label, List<Standing>>,
+  keys: [Labeled<Label>],
+) -> Bool {
+  steps.size > 0
+    and are_groups_of(groups, keys)
+    and every key in keys { key.standing.fits(steps.size) }
+}
+
 // A report on each group, in the order of their labels.
 pub fn tally_each<Label: Key + Copy + Owned + Ordered>(
   steps: [Text],
   take groups: Map<Label, List<Standing>>,
   keys: ProofOnly<List<Labeled<Label>>>,
 ) -> List<(Label, Report)> {
-  spec is_sound = steps.size > 0
-    and are_groups_of(old groups, keys)
-    and every key in keys { key.standing.fits(steps.size) }
+  spec is_sound = can_tally(steps, old groups, keys)
 
   claim if is_sound { is_breakdown_of(result, steps, keys) }
 

@@ -29,6 +29,7 @@ pub type StateKind = progress.StateKind
 pub type Selection = selections.Selection
 pub type InvalidSelection = selections.InvalidSelection
 pub type InvalidPeriod = periods.InvalidPeriod
+pub type InvalidBeginnings = periods.InvalidBeginnings
 
 // A call named the time `at`, but the funnel already has a step or a cancel at the later `latest`.
 pub data OutOfOrder { at: Moment, latest: Moment }
@@ -248,20 +249,31 @@ pub fn Funnel.by_period(
   positive = periods.Length.of(length) else fail InvalidPeriod { length }
 
   groups = @grouped(now, selection, entry => periods.beginning_of(entry.at, positive, origin))
-  reports = breakdown.tally_each(
+  tally_periods(
     @plan.steps,
     groups,
     proof_only(members.by_period(@selected(now, selection), length, origin)),
   )
-  spec all = reports
-  var parts = List<PeriodReport>()
-  for done, (beginning, counted) in take reports {
-    invariant identical(parts.map(part => (part.beginning, part.report)), all[..done])
+}
 
-    parts.push(PeriodReport { beginning, report: counted })
-  }
+// A report for each listed period in which a selected key entered, oldest first. Each runs from one
+// of `beginnings` up to the next, and the last has no end. Any selected keys that entered before
+// them all have one more part, which is shown as beginning at the first Moment.
+pub fn Funnel.by_beginnings(
+  self,
+  now: Moment,
+  beginnings: [Moment],
+  selection: Selection = Selection.all(),
+) -> List<PeriodReport> fails OutOfOrder | InvalidBeginnings {
+  @check_order(now)
+  periods.check_beginnings(beginnings)
 
-  parts
+  groups = @grouped(now, selection, entry => periods.beginning_among(entry.at, beginnings))
+  tally_periods(
+    @plan.steps,
+    groups,
+    proof_only(members.by_beginnings(@selected(now, selection), beginnings)),
+  )
 }
 
 // A report for each segment that has a selected key, in byte order.
@@ -399,6 +411,28 @@ fn Funnel.grouped<K: Key + Copy + Owned, Label: Key + Copy + Owned>(
   }
 
   groups
+}
+
+// A report on each period's group, oldest first.
+fn tally_periods(
+  steps: [Text],
+  take groups: Map<Moment, List<Standing>>,
+  keys: ProofOnly<List<Labeled<Moment>>>,
+) -> List<PeriodReport> {
+  claim if breakdown.can_tally(steps, old groups, keys) {
+    is_breakdown_of(result.map(part => (part.beginning, part.report)), steps, keys)
+  }
+
+  reports = breakdown.tally_each(steps, groups, keys)
+  spec all = reports
+  var parts = List<PeriodReport>()
+  for done, (beginning, counted) in take reports {
+    invariant identical(parts.map(part => (part.beginning, part.report)), all[..done])
+
+    parts.push(PeriodReport { beginning, report: counted })
+  }
+
+  parts
 }
 
 // The events aren't kept, so the funnel can't fit one into the past, or say how things stood then.

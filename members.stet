@@ -21,6 +21,13 @@ pub spec fn by_period(
   })
 }
 
+pub spec fn by_beginnings(members: [Member], beginnings: [Moment]) -> [Labeled<Moment>] {
+  members.map(member => Labeled {
+    label: periods.beginning_among(member.entry.at, beginnings),
+    standing: member.standing,
+  })
+}
+
 pub spec fn by_segment(members: [Member]) -> [Labeled<Text>] {
   members.map(member => Labeled { label: member.segment, standing: member.standing })
 }

@@ -1,4 +1,6 @@
-// Divides all of time into periods of one length.
+// Divides all of time into periods of one length, or at a list of beginnings.
+
+const first_moment = Moment.checked_from_micros(-(1 << 59)) else panic("it's the first Moment")
 
 pub type Length = Duration where it > 0s
 
@@ -8,6 +10,20 @@ pub data InvalidPeriod { length: Duration }
 pub InvalidPeriod is Shown {
   fn text(self) -> Text {
     "a period's length has to be more than zero, and not {@length}"
+  }
+}
+
+// `not_later` holds the position, from 0, of the first time that isn't later than the one before
+// it.
+pub type InvalidBeginnings = empty | not_later(Int)
+
+pub InvalidBeginnings is Shown {
+  fn text(self) -> Text {
+    match self {
+      :empty => "a list of periods needs at least one beginning"
+      :not_later(position) =>
+        "the beginning at position {position} isn't later than the one before it"
+    }
   }
 }
 
@@ -22,4 +38,21 @@ pub fn beginning_of(at: Moment, length: Length, origin: Moment) -> Moment {
 
   // The time between two Moments is exact, so only the result can be clamped.
   at - (at - origin).micros().floor_mod(length.micros()) * 1us
+}
+
+pub fn check_beginnings(beginnings: [Moment]) fails InvalidBeginnings {
+  if beginnings.is_empty() { fail InvalidBeginnings.empty }
+
+  for position in 1..beginnings.size {
+    if beginnings[position] <= beginnings[position - 1] {
+      fail InvalidBeginnings.not_later(position)
+    }
+  }
+}
+
+// When the listed period that holds `at` begins. All the time before the first of them is one more
+// period, which begins at the first Moment, so that a breakdown leaves no key out.
+pub fn beginning_among(at: Moment, beginnings: [Moment]) -> Moment {
+  begun = beginnings.partition_point(beginning => beginning <= at)
+  if begun == 0 { first_moment } else { beginnings[begun - 1] }
 }

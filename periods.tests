@@ -13,3 +13,8 @@ test "a period begins a whole number of lengths from the origin" (
 
 expect "{InvalidPeriod { length: -1s }}"
   == "a period's length has to be more than zero, and not -1s"
+
+expect "{InvalidBeginnings.empty}" == "a list of periods needs at least one beginning"
+
+expect "{InvalidBeginnings.not_later(2)}"
+  == "the beginning at position 2 isn't later than the one before it"
