@@ -164,6 +164,17 @@ fn model_beginning(at: Moment, length: Duration, origin: Moment) -> Moment {
   beginning
 }
 
+// Looks for the listed period that holds `at`. A time that's before them all is shown at the first
+// Moment.
+fn model_listed_beginning(at: Moment, beginnings: [Moment]) -> Moment {
+  for position, beginning in beginnings {
+    has_ended = beginnings.get(position + 1) is some(next) and at >= next
+    if at >= beginning and not has_ended { return beginning }
+  }
+
+  Moment.checked_from_micros(-(1 << 59)) else panic("it's the first Moment")
+}
+
 fn is_in_state(standing: Standing, kind: StateKind) -> Bool {
   match kind {
     :finished => standing.state is :finished(_)
@@ -223,6 +234,18 @@ test "selections, breakdowns and lists agree with the model on random feeds" (se
     expect by_period.map(part => part.beginning) == in_period.keys().sorted()
     for part in by_period {
       expect_report(part.report, rules, in_period[part.beginning].map(key => key.standing))
+    }
+
+    var beginnings: List<Moment> = [minute(rng.below(40) - 35)]
+    for previous in 0..rng.below(10) {
+      beginnings.push(beginnings[previous] + (1 + rng.below(8)) * 1m)
+    }
+
+    by_beginnings = subject.by_beginnings(now, beginnings, selection)
+    in_listed = keys.group_by(key => model_listed_beginning(key.entered, beginnings))
+    expect by_beginnings.map(part => part.beginning) == in_listed.keys().sorted()
+    for part in by_beginnings {
+      expect_report(part.report, rules, in_listed[part.beginning].map(key => key.standing))
     }
 
     reached = if rng.below(2) == 0 { rng.below(5) } else { none }

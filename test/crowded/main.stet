@@ -49,13 +49,20 @@ fn main() -> u8 {
     return 1
   }
 
+  days = List.filled_by(365, day => Moment.epoch() + day * 24h)
+
   // The best of several turns, since a busy machine can hold up any one of them.
-  var report = year, by_hour = year, by_segment = year
+  var report = year, by_hour = year, by_day = year, by_segment = year
   for _ in 0..20 {
     report = min(report, time_of(() => orders.report(now).steps[2].reached == delivery_count))
     by_hour = min(by_hour, time_of(() => {
       parts = orders.by_period(now, 1h, Moment.epoch())
       parts.size == 365 * 24 and parts.sum(part => part.report.steps[2].reached) == delivery_count
+    }))
+
+    by_day = min(by_day, time_of(() => {
+      parts = orders.by_beginnings(now, days)
+      parts.size == 365 and parts.sum(part => part.report.steps[2].reached) == delivery_count
     }))
 
     by_segment = min(by_segment, time_of(() => {
@@ -65,8 +72,10 @@ fn main() -> u8 {
   }
 
   // Each takes two or three reports' time.
-  if max(by_hour, by_segment) > report * 5 {
-    Log.line("a report took {report}, but {by_hour} by the hour and {by_segment} by segment")
+  if max(by_hour, max(by_day, by_segment)) > report * 5 {
+    Log.line(
+      "a report took {report}, but {by_hour} by hour, {by_day} by day, {by_segment} by segment"
+    )
     return 1
   }
 
