@@ -228,7 +228,7 @@ pub fn Funnel.by_period(
   claim fails == ((@latest is some(latest) and now < latest) or length <= 0s)
   claim if succeeds {
     is_breakdown_of(
-      result.map(part => (part.beginning, part.report)),
+      pairs_of(result),
       @plan.steps,
       members.by_period(@selected(now, selection), length, origin),
     )
@@ -238,7 +238,7 @@ pub fn Funnel.by_period(
     @report(now, selection).is_total_of(result.map(part => part.report))
   } by {
     breakdown.parts_add_up(
-      result.map(part => (part.beginning, part.report)),
+      pairs_of(result),
       @plan.steps,
       members.by_period(@selected(now, selection), length, origin),
       @report(now, selection),
@@ -265,15 +265,30 @@ pub fn Funnel.by_beginnings(
   beginnings: [Moment],
   selection: Selection = Selection.all(),
 ) -> List<PeriodReport> fails OutOfOrder | InvalidBeginnings {
+  spec keys = members.by_beginnings(@selected(now, selection), beginnings)
+
+  claim fails
+    == ((@latest is some(latest) and now < latest) or not periods.are_beginnings(beginnings))
+  claim if succeeds { is_breakdown_of(pairs_of(result), @plan.steps, keys) }
+
+  claim if succeeds {
+    members.are_period_reports(pairs_of(result), @plan.steps, @selected(now, selection), beginnings)
+  } by {
+    members.labels_are_periods(pairs_of(result), @plan.steps, @selected(now, selection), beginnings)
+  }
+
+  // Nobody goes missing, wherever the list begins.
+  claim if succeeds {
+    @report(now, selection).is_total_of(result.map(part => part.report))
+  } by {
+    breakdown.parts_add_up(pairs_of(result), @plan.steps, keys, @report(now, selection))
+  }
+
   @check_order(now)
   periods.check_beginnings(beginnings)
 
   groups = @grouped(now, selection, entry => periods.beginning_among(entry.at, beginnings))
-  tally_periods(
-    @plan.steps,
-    groups,
-    proof_only(members.by_beginnings(@selected(now, selection), beginnings)),
-  )
+  tally_periods(@plan.steps, groups, proof_only(keys))
 }
 
 // A report for each segment that has a selected key, in byte order.
@@ -420,14 +435,14 @@ fn tally_periods(
   keys: ProofOnly<List<Labeled<Moment>>>,
 ) -> List<PeriodReport> {
   claim if breakdown.can_tally(steps, old groups, keys) {
-    is_breakdown_of(result.map(part => (part.beginning, part.report)), steps, keys)
+    is_breakdown_of(pairs_of(result), steps, keys)
   }
 
   reports = breakdown.tally_each(steps, groups, keys)
   spec all = reports
   var parts = List<PeriodReport>()
   for done, (beginning, counted) in take reports {
-    invariant identical(parts.map(part => (part.beginning, part.report)), all[..done])
+    invariant identical(pairs_of(parts), all[..done])
 
     parts.push(PeriodReport { beginning, report: counted })
   }
@@ -483,6 +498,10 @@ spec fn Funnel.selected_before(self, end: Int, now: Moment, selection: Selection
       standing: @participants.value_at(position).standing(@plan, now),
     },
   ]
+}
+
+spec fn pairs_of(parts: [PeriodReport]) -> [(Moment, Report)] {
+  parts.map(part => (part.beginning, part.report))
 }
 
 // Whether `listed` has each of `keys`, in order, and no other.

@@ -1,9 +1,10 @@
 // The keys that a question is about. Only claims use these definitions.
 
-import ./breakdown { Labeled, are_groups_of, group_of }
+import ./breakdown { Labeled, are_groups_of, group_of, is_breakdown_of }
 import ./entries { Entries, Entry }
 import ./periods
 import ./progress { Standing }
+import ./report { Report }
 
 // A key as a question sees it. `position` is its place in the order of entry.
 pub data Member { position: Int, entry: Entry, segment: Text, standing: Standing }
@@ -30,6 +31,59 @@ pub spec fn by_beginnings(members: [Member], beginnings: [Moment]) -> [Labeled<M
 
 pub spec fn by_segment(members: [Member]) -> [Labeled<Text>] {
   members.map(member => Labeled { label: member.segment, standing: member.standing })
+}
+
+// Whether each part is a listed period's, and is the report on just the members that entered in it.
+pub spec fn are_period_reports(
+  parts: [(Moment, Report)],
+  steps: [Text],
+  members: [Member],
+  beginnings: [Moment],
+) -> Bool {
+  opaque
+
+  every part in parts {
+    periods.is_beginning(part.0, beginnings)
+      and part.1.is_report_of(steps, entered_in(members, part.0, beginnings))
+  }
+}
+
+spec fn entered_in(members: [Member], beginning: Moment, beginnings: [Moment]) -> [Standing] {
+  standings_of(
+    members.filter(member => periods.is_in_period(member.entry.at, beginning, beginnings))
+  )
+}
+
+// Listed periods don't overlap, so the keys that are labeled with one are all that entered in it.
+pub proof fn labels_are_periods(
+  parts: [(Moment, Report)],
+  steps: [Text],
+  members: [Member],
+  beginnings: [Moment],
+) {
+  require periods.are_beginnings(beginnings)
+  require is_breakdown_of(parts, steps, by_beginnings(members, beginnings))
+
+  claim are_period_reports(parts, steps, members, beginnings)
+
+  prove every part in parts { periods.is_beginning(part.0, beginnings) }
+  prove every part in parts {
+    part.1.is_report_of(steps, entered_in(members, part.0, beginnings))
+  } by {
+    same_period(members, part.0, beginnings)
+  }
+}
+
+proof fn same_period(members: [Member], beginning: Moment, beginnings: [Moment]) {
+  require periods.are_beginnings(beginnings) and periods.is_beginning(beginning, beginnings)
+
+  claim group_of(by_beginnings(members, beginnings), beginning)
+    == entered_in(members, beginning, beginnings)
+
+  prove every member in members {
+    (periods.beginning_among(member.entry.at, beginnings) == beginning)
+      == periods.is_in_period(member.entry.at, beginning, beginnings)
+  }
 }
 
 // No two segments have the same number, so grouping by number is grouping by text.

@@ -40,7 +40,24 @@ pub fn beginning_of(at: Moment, length: Length, origin: Moment) -> Moment {
   at - (at - origin).micros().floor_mod(length.micros()) * 1us
 }
 
+// Whether there's at least one, and each is later than the one before it.
+pub spec fn are_beginnings(times: [Moment]) -> Bool {
+  times.size > 0 and every position in 1..times.size { times[position - 1] < times[position] }
+}
+
+// Whether a period begins at `time`, counting the one that's before all of `beginnings`.
+pub spec fn is_beginning(time: Moment, beginnings: [Moment]) -> Bool {
+  beginnings.has(time) or time.micros() == -(1 << 59)
+}
+
+// Whether `at` is in the period that runs from `beginning` up to the next of `beginnings`, if any.
+pub spec fn is_in_period(at: Moment, beginning: Moment, beginnings: [Moment]) -> Bool {
+  beginning <= at and every other in beginnings { other <= beginning or at < other }
+}
+
 pub fn check_beginnings(beginnings: [Moment]) fails InvalidBeginnings {
+  claim succeeds == are_beginnings(beginnings)
+
   if beginnings.is_empty() { fail InvalidBeginnings.empty }
 
   for position in 1..beginnings.size {
@@ -53,6 +70,9 @@ pub fn check_beginnings(beginnings: [Moment]) fails InvalidBeginnings {
 // When the listed period that holds `at` begins. All the time before the first of them is one more
 // period, which begins at the first Moment, so that a breakdown leaves no key out.
 pub fn beginning_among(at: Moment, beginnings: [Moment]) -> Moment {
+  claim is_beginning(result, beginnings)
+  claim if are_beginnings(beginnings) { is_in_period(at, result, beginnings) }
+
   begun = beginnings.partition_point(beginning => beginning <= at)
   if begun == 0 { first_moment } else { beginnings[begun - 1] }
 }

@@ -19,6 +19,7 @@ fn make_each_call<K: Key + Copy + Owned>(key: K, event: Str, at: Moment) {
   _ = orders.standing(key, at)
   _ = orders.report(at)
   _ = orders.by_period(at, 24h, at)
+  _ = orders.by_beginnings(at, [at])
   _ = orders.by_segment(at)
   _ = orders.list(at)
 }
