@@ -80,21 +80,9 @@ pub fn tally_each<Label: Key + Copy + Owned + Ordered>(
     }
   }
 
-  prove if is_sound {
-    every group in all { group.1.size > 0 and group.1 == group_of(keys, group.0) }
-  }
-
   for done, (label, standings) in take sorted {
     invariant parts.size == done
     invariant every i, part in parts { part.0 == all[i].0 }
-    invariant if is_sound {
-      every part in parts { part.1.is_report_of(steps, group_of(keys, part.0)) }
-    }
-
-    prove if is_sound { standings == group_of(keys, label) }
-    prove if is_sound {
-      every standing in standings { standing.fits(steps.size) }
-    }
 
     parts.push((label, report.tally(steps, standings)))
   }

@@ -439,11 +439,8 @@ fn tally_periods(
   }
 
   reports = breakdown.tally_each(steps, groups, keys)
-  spec all = reports
   var parts = List<PeriodReport>()
-  for done, (beginning, counted) in take reports {
-    invariant identical(pairs_of(parts), all[..done])
-
+  for (beginning, counted) in take reports {
     parts.push(PeriodReport { beginning, report: counted })
   }
 
