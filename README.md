@@ -39,6 +39,7 @@ demo/main.stet is a longer example, with a refund and a second attempt.
 | `record(key, event, at, segment)` | Feeds in one event. `segment` is any text, and may be left out. |
 | `report(now, selection)` | Returns `steps`, with each one's `name`, `reached`, `pending`, `expired`, `canceled` and `lost()`, and `finish_times`, which is none until somebody has finished. |
 | `by_period(now, length, origin, selection)` | Returns a `beginning` and a `report` for each period in which a selected key entered, oldest first. It fails with `InvalidPeriod` if `length` is zero or less. |
+| `by_beginnings(now, beginnings, selection)` | Returns the same for periods that begin at the times in a list, such as months or local days. It fails with `InvalidBeginnings` if the list is `:empty`, or if a time is `:not_later(position)` than the one before it. Positions count from 0. |
 | `by_segment(now, selection)` | Returns a `segment` and a `report` for each segment that has a selected key, in byte order. |
 | `list(now, selection, reached, state)` | Returns each selected `key`, with when it `entered`, its `segment` and its `standing`, in the order that their entries were fed. `reached` narrows it to those that reached exactly so many steps, and `state` to `:finished`, `:pending`, `:expired` or `:canceled`. Either may be left out. |
 | `Selection(from, before, segment)` | Picks the keys that entered at or after `from`, before `before` and in `segment`. Any of them may be left out, and then limits nothing. It fails with `InvalidSelection` if `before` is earlier than `from`. A question with no selection, or with `Selection.all()`, is about every key. |
@@ -58,7 +59,7 @@ Time order is for the whole feed: recording a step or a cancel, and asking any q
 - A lost key's reason comes from its furthest attempt, which is the one that did the most steps, and of several such, the one that began last. The key is canceled if a cancel came while that attempt had time, and otherwise it's expired. So an order that's paid, refunded and then left in a new cart is canceled after payment.
 - A key finishes once, and is timed from the latest start that led to that finish.
 
-Every key that has started is remembered, so that it can't count twice. So is each segment that a key entered in, once. A million Int keys in three steps and ten segments took 120 to 140 MB and under half a second, with their report. A breakdown of them took two or three reports' time, even a year's by the hour. Each part of a breakdown is a whole report, though, so one with a part for every key takes far longer. A funnel lives in memory, and can't be saved.
+Every key that has started is remembered, so that it can't count twice. So is each segment that a key entered in, once. A million Int keys in three steps and ten segments took 120 to 140 MB and under half a second, with their report. A breakdown of them took two or three reports' time, even a year's by the hour or by a list of its days. Each part of a breakdown is a whole report, though, so one with a part for every key takes far longer. A funnel lives in memory, and can't be saved.
 
 A development build takes up to 20 MB more. With many keys, it may also note that testing a `where` in `Entries.push` is slow. That one is proved, so a plain build or a release never tests it.
 
@@ -106,9 +107,49 @@ chase order 6, from the app at 2027-01-05T12:00:00.000Z
 - A key enters when it first does the first step. Its segment is the one given with that event, or the empty text if none was. Neither its entry time nor its segment ever changes, even when it starts again.
 - Segments are compared exactly, and selecting the empty one picks the keys that were given none. A selection whose two times are equal picks nobody.
 - All of a selected key's events count, even those after the selection's or the period's end. So **an old period's counts can still change when a key starts again**, however long ago its allowance ran out.
-- Periods begin at the origin and at every whole number of lengths before or after it. Each includes its beginning and not its end. One that would begin before the first Moment is shown as beginning then.
-- **Periods have a fixed length, so they don't follow calendar months or clock changes.** For a month or a local day, ask for a report on a selection.
+- `by_period`'s periods begin at the origin and at every whole number of lengths before or after it. Each includes its beginning and not its end. One that would begin before the first Moment is shown as beginning then.
+- **Those periods have a fixed length, so they don't follow calendar months or clock changes.** For months or local days, use `by_beginnings`, as below.
 - A selection's times and an origin may be any times at all, even before `latest` or after `now`.
+
+## Months and local days
+The package has no calendar, so you give it the time at which each period begins.
+
+```stet
+import acme/funnel { Funnel, Selection }
+import time { YearMonth }
+
+fn main() {
+  var orders = Funnel<Int>.new(["cart", "payment", "delivery"], 72h, cancels: ["refund"])
+
+  january = YearMonth { year: 2027, month: 1 }
+  december = YearMonth { year: 2027, month: 12 }
+  months = january.through(december).map(month => month.first_day().start_of_day())
+
+  // There's an order a day from Christmas to 4 March, and every other one is paid.
+  christmas = months[0] - 7 * 24h
+  for order in 0..70 {
+    at = christmas + order * 24h
+    orders.record(order, "cart", at)
+    if order % 2 == 0 { orders.record(order, "payment", at + 5m) }
+  }
+
+  // The selection leaves out last year's orders.
+  now = christmas + 70 * 24h
+  for part in orders.by_beginnings(now, months, Selection(from: months[0])) {
+    month = time.date(part.beginning).year_month()
+    steps = part.report.steps
+    Console.print("{month}: {steps[0].reached} carts, {steps[1].reached} paid")
+  }
+}
+```
+```text
+2027-01: 31 carts, 15 paid
+2027-02: 28 carts, 14 paid
+2027-03: 4 carts, 2 paid
+```
+- Those months are in UTC. For local months or days, get a zone, as by `tzdata.load("Europe/Paris")`, and list its `start_of_day(date)` for each date. If a zone skipped a whole date, two of those are equal, so `dedup()` the list.
+- Each period includes its beginning, and runs up to but not including the next. The last has no end, so give the selection a `before` to end it. The beginnings may be any times at all, in the past or the future.
+- **Selected keys that entered before the first beginning get one extra part,** since a breakdown never leaves a key out. It comes first, and is shown as beginning at the first Moment, about 18,000 years before 1970. To do without it, select `from` the first beginning, as above.
 
 ## Dates in the future
 A step or a cancel that's dated far ahead still moves `latest` on, even if its key has never started. The package has no clock, and can't tell it from a quiet spell. Every step, cancel and question that's dated before it is then refused, and the only cure is to feed a new funnel without it. So check each event against your own clock before you record it:
@@ -156,10 +197,11 @@ These hold for any steps and any feed. history.stet has the definitions that the
 - A key's entry time and segment are those of its first start, and no later event changes them or the order of entry.
 - A selection's report counts exactly the keys whose entries are within its limits. All that's said above of a report holds for it, and for each part of a breakdown.
 - Each selected key is in exactly one part of a breakdown: that of its segment, or of the period that holds its entry time. No part is empty, and they're in order. The parts' counts and finish times together are exactly those of the selection's report.
+- With listed beginnings, each part begins at one of them or at the first Moment. Its report is on exactly the selected keys that entered from then up to the next beginning in the list, or from then on if there's none.
 - Unless narrowed, a list has exactly the keys that the selection's report counts, and if narrowed, just those of them that match. Each is there once, in the order of entry, with its entry time, its segment and the standing that it has when asked about alone.
 - A selection is refused exactly when it ends before it begins.
 - A declaration is refused exactly when it has no steps, a negative allowance or an event that's both a step and a cancel.
-- A step, a cancel or a question is refused exactly when its time is before `latest`, or it asks for periods whose length is zero or less. A refused event changes nothing, and a step or a cancel that's taken sets `latest` to its time.
+- A step, a cancel or a question is refused exactly when its time is before `latest`, or it asks for periods whose length is zero or less, or whose list of beginnings is empty or has a time that isn't later than the one before it. A refused event changes nothing, and a step or a cancel that's taken sets `latest` to its time.
 - Any other event is never refused and changes nothing, `latest` included. So adding or removing such events, anywhere and with any dates, changes no answer.
 - A key holds fewer start times than there are steps, and one entry time. Besides those, an event changes only its key's count of steps, whether its furthest attempt was canceled, how long it took, its segment as it enters, and `latest`.
 - No call panics: no index is out of range, no division is by zero and no count overflows.
@@ -172,8 +214,8 @@ These hold for any steps and any feed. history.stet has the definitions that the
 
 ## What's only tested
 - Memory in bytes. A key's later events allocate nothing once it has been as far as it goes (tests/memory.tests). In a built program, five million events for one key take under 2 MB, and a million keys under 160 MB (test/large.stet). So do a million in ten segments, on the feed that we've found to take the most (test/crowded.sh).
-- Speed. A breakdown of those, by segment or by the hour for a year, takes no longer than five reports (test/crowded.sh).
-- What a refusal holds and says: which `InvalidPlan` it is, which of its two refusals `by_period` gives, the times in each, and the messages.
+- Speed. A breakdown of those, by segment, by the hour for a year or by a list of that year's days, takes no longer than five reports (test/crowded.sh).
+- What a refusal holds and says: which `InvalidPlan` or `InvalidBeginnings` it is, which of its two refusals `by_period` or `by_beginnings` gives, the times or the position in each, and the messages.
 - That the definitions in history.stet mean what this page says. The package is compared with a separate model that keeps every attempt (tests/model.tests).
 - That a caller who names no segment or selection can still handle just `OutOfOrder`, pass `record` and `report` as functions, and keep a funnel in a constant (tests/callers.tests).
-- That another project can use the package. test/user.sh adds it to a new one with no warning of unproved guards, and releases and runs the three examples above, programs with seven kinds of key, and one under `must not panic`. test/guards.sh checks that no call has a guard that such a line could reject.
+- That another project can use the package. test/user.sh adds it to a new one with no warning of unproved guards, and releases and runs the four examples above, programs with seven kinds of key, and one under `must not panic`. test/guards.sh checks that no call has a guard that such a line could reject.

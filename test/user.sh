@@ -22,7 +22,7 @@ readme_block() {
 }
 
 # Each of the README's examples prints what the README says it does.
-for example in 1 2 3; do
+for example in 1 2 3 4; do
   readme_block stet $example > src/main.stet
   readme_block text $example > ../expected
   stet release > ../released 2>&1 || { cat ../released; exit 1; }
@@ -61,6 +61,7 @@ fn break_down(key: Visitor) {
   app = Selection(segment: "app")
   periods = orders.by_period(now, 1h, now, app)
   Console.print("{periods.size} {orders.by_segment(now, app).size} {orders.list(now, app).size}")
+  Console.print("{orders.by_beginnings(now, [now], app).size}")
 }
 
 fn check_out<K: Key + Copy + Owned>(key: K) {
@@ -87,6 +88,7 @@ fn main() {
 END
 for _ in 1 2 3 4 5 6; do echo "2 5s 5s 5s"; done > ../expected
 echo "1 1 1" >> ../expected
+echo "1" >> ../expected
 stet release
 out/main > ../printed
 diff ../expected ../printed
@@ -107,11 +109,11 @@ fn main() {
   early = Selection(before: now)
   periods = orders.by_period(now, 1h, now, early)
   sizes = [periods.size, orders.by_segment(now, early).size, orders.list(now, early).size]
-  Console.print("{times.median()} {sizes}")
+  Console.print("{times.median()} {sizes} {orders.by_beginnings(now, [now], early).size}")
 }
 END
 stet release
-test "$(out/main)" = "5s [1, 1, 1]"
+test "$(out/main)" = "5s [1, 1, 1] 1"
 
 # A type of key may have a single value, as when a program follows just one participant.
 cat > src/main.stet <<'END'
