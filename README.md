@@ -184,33 +184,46 @@ paid: 1
 If a sender's clock may run a little fast, you can allow a margin. But an event inside it moves `latest` ahead by that much, and whatever is dated before it is refused. When you replay an old feed, compare with the time that each event arrived.
 
 ## What's proved
-These hold for any steps and any feed. history.stet has the definitions that they use, in terms of a key's steps and cancels from its first start on.
-- No step's count exceeds the one before it. Those who reached a step are exactly those who reached the next, are pending there or were lost there, as `lost()` counts them. At the last step nobody is pending or lost.
+These hold for any steps and any feed. history.stet defines what an attempt is, and when it's expired or canceled.
+
+### Each key
+- A key counts once for a step if one of its attempts did all the steps up to that one, in order, in time and with no cancel in between. Otherwise it doesn't count for that step. So a later start can succeed after an earlier one has expired.
+- A key that hasn't finished is pending exactly when one of its attempts is neither canceled nor expired. So a key with time left is never lost.
+- A pending key's deadline is its newest start plus the allowance, or the last Moment if that's sooner. If it does nothing more, it's pending up to and including then, and no longer.
+- A lost key's step and its reason both come from its furthest attempt. It's canceled exactly when a cancel came while that attempt had time. Otherwise it's expired, and that attempt's allowance has run out.
+- A finisher is timed to its first finish, from the latest start that led to it.
+- A key's entry time and segment are those of its first start. No later event changes them, or the order in which the keys entered.
+
+### Reports
+These hold for a report on all the keys, on a selection or on one part of a breakdown.
 - A report has the declared steps, by name and in order.
-- A key counts once for a step if one of its attempts did all the steps up to that one, in order, in time and with no cancel in between, and otherwise not at all. So a later start can succeed after an earlier one has expired.
-- A key that hasn't finished is pending exactly when one of its attempts is neither canceled nor expired, so a key with time left is never lost.
-- A pending key's deadline is its newest start plus the allowance, or the last Moment if that's sooner. It's the latest time at which the key would still be pending if it did nothing more.
-- A lost key's step and its reason describe the same attempt: the last to begin of those that did that step. The key is canceled exactly when a cancel came while that attempt had time. Otherwise it's expired, and that attempt's allowance has run out.
-- The time that `standing` gives for a finisher runs from the latest start that led to its first finish.
-- `finish_times` has each finisher's own time, once, and no other, from the fastest to the slowest. So it has as many times as the last step's count, and is none just when that's 0.
-- `fastest()`, `slowest()` and `mean()` are the least, the greatest and the average of those times, to the microsecond below. A percentile, such as the median, is the shortest of them that at least that share of the finishers were within.
-- A key's entry time and segment are those of its first start, and no later event changes them or the order of entry.
-- A selection's report counts exactly the keys whose entries are within its limits. All that's said above of a report holds for it, and for each part of a breakdown.
-- Each selected key is in exactly one part of a breakdown: that of its segment, or of the period that holds its entry time. No part is empty, and they're in order. The parts' counts and finish times together are exactly those of the selection's report.
-- With listed beginnings, each part begins at one of them or at the first Moment. Its report is on exactly the selected keys that entered from then up to the next beginning in the list, or from then on if there's none.
-- Unless narrowed, a list has exactly the keys that the selection's report counts, and if narrowed, just those of them that match. Each is there once, in the order of entry, with its entry time, its segment and the standing that it has when asked about alone.
+- No step's count exceeds the one before it. Each key that reached a step either reached the next, is pending there or is counted in its `lost()`. At the last step nobody is pending or lost.
+- `finish_times` has one time for each finisher, which is its own, from the fastest to the slowest. It's none exactly when nobody has finished.
+- `fastest()` and `slowest()` are the least and the greatest of those times, and `mean()` is their average, rounded down to a microsecond. A percentile, such as the median, is the shortest of them within which at least that share of the finishers finished.
+
+### Selections, breakdowns and lists
+- A selection's report counts exactly the keys whose entry time and segment it picks.
+- Each selected key is in exactly one part of a breakdown: that of its segment, or of the period in which it entered. The parts are in order, and none is empty. Together they have exactly the counts and finish times of the selection's report.
+- Each part from `by_beginnings` begins at one of the listed times, and counts exactly the selected keys that entered from then until the next, if there is one. The only other part is for those that entered before them all, and begins at the first Moment.
+- A list has exactly the keys that the selection's report counts, or just those that match if you narrow it. Each is there once, in the order of entry, with its entry time, its segment and the same standing that `standing` gives.
+
+### Refusals
+- `Funnel.new` is refused exactly when there are no steps, the allowance is negative, or an event is both a step and a cancel.
 - A selection is refused exactly when it ends before it begins.
-- A declaration is refused exactly when it has no steps, a negative allowance or an event that's both a step and a cancel.
-- A step, a cancel or a question is refused exactly when its time is before `latest`, or it asks for periods whose length is zero or less, or whose list of beginnings is empty or has a time that isn't later than the one before it. A refused event changes nothing, and a step or a cancel that's taken sets `latest` to its time.
+- A step or a cancel is refused exactly when its time is before `latest`, and then it changes nothing. If it's taken, `latest` becomes its time.
 - Any other event is never refused and changes nothing, `latest` included. So adding or removing such events, anywhere and with any dates, changes no answer.
-- A key holds fewer start times than there are steps, and one entry time. Besides those, an event changes only its key's count of steps, whether its furthest attempt was canceled, how long it took, its segment as it enters, and `latest`.
+- A question is refused if its time is before `latest`. `by_period` also refuses a length of zero or less, and `by_beginnings` a list that's empty or has a time that isn't later than the one before it. No other question is refused.
+
+### Memory and panics
+- What's kept for a key has a fixed limit, however many events it has: at most one timestamp per step, its entry time included. Besides those it has just its segment, how many steps it reached, whether it was canceled and how long it took.
 - No call panics: no index is out of range, no division is by zero and no count overflows.
 
 ### Where the proofs stop
-- They're checked for five types of key: an Int, a Text, bytes, a tuple and a record (proved.stet). If a claim of yours relies on them, your release proves them again for your type. That proof fails for `()` and for a variant with one empty case, which otherwise work as keys.
+- They're checked for five types of key: an Int, a Text, bytes, a tuple and a record (proved.stet).
+- If your program makes a claim, even one that isn't about the funnel, your release may prove the package's claims again for your type of key. So may a `must not panic` that needs them. That proof fails for `()` and for a variant with one empty case, and then there's no release. Otherwise those two work as keys.
 - They take the feed as it's given. Nothing shows that it's complete, or that its times are right.
 - The proof that no call panics doesn't cover running out of memory, or hashing and comparing your own type of key.
-- A `percent` outside 0 to 100 is the caller's mistake. Where your code isn't proved to keep it in range, that's checked at run time, and panics.
+- `percentile` panics if it's given a `percent` outside 0 to 100. That's checked at run time, unless your code is proved to keep it in range.
 
 ## What's only tested
 - Memory in bytes. A key's later events allocate nothing once it has been as far as it goes (tests/memory.tests). In a built program, five million events for one key take under 2 MB, and a million keys under 160 MB (test/large.stet). So do a million in ten segments, on the feed that we've found to take the most (test/crowded.sh).
