@@ -2,32 +2,15 @@
 # Adds the package to a separate project, and releases and runs programs there as a user would.
 # A user's release checks the package again for the user's own types, so it can fail where the
 # package's own passes.
-set -eu
-
-package=$PWD
-scratch=$(mktemp -d)
-trap 'rm -rf "$scratch"' EXIT
-cd "$scratch"
-stet new shop tool empty
-cd shop
+. test/support/shop.sh
 
 # Adding it doesn't warn of anything unproved, such as a guard that could panic.
-stet add "$package" acme/funnel > ../added 2>&1 || { cat ../added; exit 1; }
 if grep -i -e unproved -e 'not proved' ../added; then exit 1; fi
-
-# Prints what's in one of the README's code blocks, given its language and its number among those.
-readme_block() {
-  awk -v opening='```'"$1" -v wanted="$2" \
-    '/^```/ { inside = ($0 == opening && ++seen == wanted); next } inside' "$package/README.md"
-}
 
 # Each of the README's examples prints what the README says it does.
 for example in 1 2 3 4; do
   readme_block stet $example > src/main.stet
-  readme_block text $example > ../expected
-  stet release > ../released 2>&1 || { cat ../released; exit 1; }
-  out/main > ../printed
-  diff ../expected ../printed
+  release_prints "$(readme_block text $example)"
 
   # It makes no claim, so its release has none to prove. If the package left it one, as a
   # `proved require` does, that proof could fail for some type of key.
