@@ -1,4 +1,7 @@
 // The keys that a question is about. Only claims use these definitions.
+//
+// A proof's lists and texts have no size limit, and code's do. The package's own proof infers such
+// a limit where one is passed to code, but a user's release doesn't, so a `require` has to give it.
 
 import ./breakdown { Labeled, are_groups_of, group_of, is_breakdown_of }
 import ./entries { Entries, Entry }
@@ -23,6 +26,11 @@ pub spec fn by_period(
 }
 
 pub spec fn by_beginnings(members: [Member], beginnings: [Moment]) -> [Labeled<Moment>] {
+  require beginnings.size <= Size.max_items()
+
+  // With a claim, it's checked once here. Otherwise a user's proof has to check it at each use.
+  claim result.size == members.size
+
   members.map(member => Labeled {
     label: periods.beginning_among(member.entry.at, beginnings),
     standing: member.standing,
@@ -61,7 +69,7 @@ pub proof fn labels_are_periods(
   members: [Member],
   beginnings: [Moment],
 ) {
-  require periods.are_beginnings(beginnings)
+  require beginnings.size <= Size.max_items() and periods.are_beginnings(beginnings)
   require is_breakdown_of(parts, steps, by_beginnings(members, beginnings))
 
   claim are_period_reports(parts, steps, members, beginnings)
@@ -75,6 +83,7 @@ pub proof fn labels_are_periods(
 }
 
 proof fn same_period(members: [Member], beginning: Moment, beginnings: [Moment]) {
+  require beginnings.size <= Size.max_items()
   require periods.are_beginnings(beginnings) and periods.is_beginning(beginning, beginnings)
 
   claim group_of(by_beginnings(members, beginnings), beginning)
@@ -114,6 +123,7 @@ pub proof fn naming_keeps_groups(
 }
 
 proof fn same_group(members: [Member], name: Text, number: Size) {
+  require name.size <= Size.max_items()
   require every member in members { (member.segment == name) == (member.entry.segment == number) }
 
   claim group_of(by_segment(members), name) == group_of(
