@@ -109,6 +109,20 @@ pub proof fn one_more_key<Label: Key + Copy + Owned>(
   prove before.has(label) or group_of(keys, label).size == 0
 }
 
+// Every key has reached the first step, so a part that has a key counts somebody there.
+pub proof fn parts_keep_rules<Label: Key + Copy + Owned + Ordered>(
+  parts: [(Label, Report)],
+  steps: [Text],
+  keys: [Labeled<Label>],
+) {
+  require is_breakdown_of(parts, steps, keys)
+  require every key in keys { key.standing.fits(steps.size) }
+
+  claim every part in parts { part.1.can_be_part(steps) } by {
+    report.counts_somebody(part.1, steps, group_of(keys, part.0))
+  }
+}
+
 // A breakdown's parts add up to the report on all of its keys.
 pub proof fn parts_add_up<Label: Key + Copy + Owned + Ordered>(
   parts: [(Label, Report)],

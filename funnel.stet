@@ -225,35 +225,30 @@ pub fn Funnel.by_period(
   origin: Moment,
   selection: Selection = Selection.all(),
 ) -> List<PeriodReport> fails OutOfOrder | InvalidPeriod {
+  spec keys = members.by_period(@selected(now, selection), length, origin)
+
   claim fails == ((@latest is some(latest) and now < latest) or length <= 0s)
+  claim if succeeds { is_breakdown_of(pairs_of(result), @plan.steps, keys) }
+
   claim if succeeds {
-    is_breakdown_of(
-      pairs_of(result),
-      @plan.steps,
-      members.by_period(@selected(now, selection), length, origin),
-    )
+    every part in result { part.report.can_be_part(@plan.steps) }
+  } by {
+    breakdown.parts_keep_rules(pairs_of(result), @plan.steps, keys)
   }
 
   claim if succeeds {
     @report(now, selection).is_total_of(result.map(part => part.report))
   } by {
-    breakdown.parts_add_up(
-      pairs_of(result),
-      @plan.steps,
-      members.by_period(@selected(now, selection), length, origin),
-      @report(now, selection),
-    )
+    if @report(now, selection) returns whole {
+      breakdown.parts_add_up(pairs_of(result), @plan.steps, keys, whole)
+    }
   }
 
   @check_order(now)
   positive = periods.Length.of(length) else fail InvalidPeriod { length }
 
   groups = @grouped(now, selection, entry => periods.beginning_of(entry.at, positive, origin))
-  tally_periods(
-    @plan.steps,
-    groups,
-    proof_only(members.by_period(@selected(now, selection), length, origin)),
-  )
+  tally_periods(@plan.steps, groups, proof_only(keys))
 }
 
 // A report for each listed period in which a selected key entered, oldest first. Each runs from one
@@ -277,11 +272,19 @@ pub fn Funnel.by_beginnings(
     members.labels_are_periods(pairs_of(result), @plan.steps, @selected(now, selection), beginnings)
   }
 
+  claim if succeeds {
+    every part in result { part.report.can_be_part(@plan.steps) }
+  } by {
+    breakdown.parts_keep_rules(pairs_of(result), @plan.steps, keys)
+  }
+
   // Nobody goes missing, wherever the list begins.
   claim if succeeds {
     @report(now, selection).is_total_of(result.map(part => part.report))
   } by {
-    breakdown.parts_add_up(pairs_of(result), @plan.steps, keys, @report(now, selection))
+    if @report(now, selection) returns whole {
+      breakdown.parts_add_up(pairs_of(result), @plan.steps, keys, whole)
+    }
   }
 
   @check_order(now)
@@ -297,24 +300,23 @@ pub fn Funnel.by_segment(
   now: Moment,
   selection: Selection = Selection.all(),
 ) -> List<SegmentReport> fails OutOfOrder {
+  spec keys = members.by_segment(@selected(now, selection))
+
   claim fails == (@latest is some(latest) and now < latest)
+  claim if succeeds { is_breakdown_of(segment_pairs_of(result), @plan.steps, keys) }
+
   claim if succeeds {
-    is_breakdown_of(
-      result.map(part => (part.segment, part.report)),
-      @plan.steps,
-      members.by_segment(@selected(now, selection)),
-    )
+    every part in result { part.report.can_be_part(@plan.steps) }
+  } by {
+    breakdown.parts_keep_rules(segment_pairs_of(result), @plan.steps, keys)
   }
 
   claim if succeeds {
     @report(now, selection).is_total_of(result.map(part => part.report))
   } by {
-    breakdown.parts_add_up(
-      result.map(part => (part.segment, part.report)),
-      @plan.steps,
-      members.by_segment(@selected(now, selection)),
-      @report(now, selection),
-    )
+    if @report(now, selection) returns whole {
+      breakdown.parts_add_up(segment_pairs_of(result), @plan.steps, keys, whole)
+    }
   }
 
   @check_order(now)
@@ -325,11 +327,7 @@ pub fn Funnel.by_segment(
   groups = @entries.name_segments(numbered)
   proof members.naming_keeps_groups(@entries, @selected(now, selection), before, groups)
 
-  reports = breakdown.tally_each(
-    @plan.steps,
-    groups,
-    proof_only(members.by_segment(@selected(now, selection))),
-  )
+  reports = breakdown.tally_each(@plan.steps, groups, proof_only(keys))
   spec all = reports
   var parts = List<SegmentReport>()
   for done, (segment, counted) in take reports {
@@ -499,6 +497,10 @@ spec fn Funnel.selected_before(self, end: Int, now: Moment, selection: Selection
 
 spec fn pairs_of(parts: [PeriodReport]) -> [(Moment, Report)] {
   parts.map(part => (part.beginning, part.report))
+}
+
+spec fn segment_pairs_of(parts: [SegmentReport]) -> [(Text, Report)] {
+  parts.map(part => (part.segment, part.report))
 }
 
 // Whether `listed` has each of `keys`, in order, and no other.

@@ -68,10 +68,19 @@ pub spec fn Report.is_report_of(self, steps: [Text], standings: [Standing]) -> B
     and @has_time_for_each_finisher()
 }
 
+// Whether it counts somebody, and keeps each rule that can be read from a report alone. A user's
+// proof has to see into this and the next, so neither is opaque.
+pub spec fn Report.can_be_part(self, steps: [Text]) -> Bool {
+  @steps.size == steps.size
+    and steps.size > 0
+    and @steps[0].reached > 0
+    and (every step, count in @steps { count.name == steps[step] })
+    and @adds_up()
+    and @has_time_for_each_finisher()
+}
+
 // Whether the counts and finish times of `parts`, taken together, are exactly this report's.
 pub spec fn Report.is_total_of(self, parts: [Report]) -> Bool {
-  opaque
-
   (every step, total in @steps {
     total.reached == parts.sum(part => part.steps.get(step)?.reached else 0)
       and total.pending == parts.sum(part => part.steps.get(step)?.pending else 0)
@@ -197,6 +206,13 @@ fn count_key(edit counts: [StepCount], standing: Standing) {
       :canceled => count.canceled += 1
     }
   }
+}
+
+pub proof fn counts_somebody(counted: Report, steps: [Text], standings: [Standing]) {
+  require counted.is_report_of(steps, standings)
+  require standings.size > 0 and every standing in standings { standing.fits(steps.size) }
+
+  claim counted.can_be_part(steps)
 }
 
 pub proof fn counts_finishers(
