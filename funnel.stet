@@ -11,6 +11,7 @@ import ./breakdown { Labeled, are_groups_of, is_breakdown_of }
 import ./entries { Entries, Entry }
 import ./finish_times
 import ./history { Event }
+import ./listing { counts_exactly }
 import ./members { Member, standings_of }
 import ./periods
 import ./plan as plans { Plan }
@@ -237,6 +238,27 @@ pub fn Funnel.by_period(
   }
 
   claim if succeeds {
+    every part in result {
+      counts_exactly(
+        part.report,
+        @list(now, selection),
+        key => length > 0s and periods.beginning_of(key.entered, length, origin) == part.beginning,
+      )
+    }
+  } by {
+    if @list(now, selection) returns listed {
+      listing.counts_its_group(
+        part.report,
+        @plan.steps,
+        keys,
+        part.beginning,
+        listed,
+        key => length > 0s and periods.beginning_of(key.entered, length, origin) == part.beginning,
+      )
+    }
+  }
+
+  claim if succeeds {
     @report(now, selection).is_total_of(result.map(part => part.report))
   } by {
     if @report(now, selection) returns whole {
@@ -278,6 +300,27 @@ pub fn Funnel.by_beginnings(
     breakdown.parts_keep_rules(pairs_of(result), @plan.steps, keys)
   }
 
+  claim if succeeds {
+    every part in result {
+      counts_exactly(
+        part.report,
+        @list(now, selection),
+        key => periods.is_in_period(key.entered, part.beginning, beginnings),
+      )
+    }
+  } by {
+    if @list(now, selection) returns listed {
+      listing.counts_its_group(
+        part.report,
+        @plan.steps,
+        keys,
+        part.beginning,
+        listed,
+        key => periods.is_in_period(key.entered, part.beginning, beginnings),
+      )
+    }
+  }
+
   // Nobody goes missing, wherever the list begins.
   claim if succeeds {
     @report(now, selection).is_total_of(result.map(part => part.report))
@@ -309,6 +352,23 @@ pub fn Funnel.by_segment(
     every part in result { part.report.can_be_part(@plan.steps) }
   } by {
     breakdown.parts_keep_rules(segment_pairs_of(result), @plan.steps, keys)
+  }
+
+  claim if succeeds {
+    every part in result {
+      counts_exactly(part.report, @list(now, selection), key => key.segment == part.segment)
+    }
+  } by {
+    if @list(now, selection) returns listed {
+      listing.counts_its_group(
+        part.report,
+        @plan.steps,
+        keys,
+        part.segment,
+        listed,
+        key => key.segment == part.segment,
+      )
+    }
   }
 
   claim if succeeds {
@@ -467,6 +527,7 @@ spec fn Funnel.selected_before(self, end: Int, now: Moment, selection: Selection
       and member.segment == @entries.segment_at(member.position)
       and member.standing == @participants.value_at(member.position).standing(@plan, now)
       and member.standing.fits(@plan.steps.size)
+      and selection.picks(member.entry.at, member.segment)
   }
 
   // With no limits, nobody is left out.

@@ -79,6 +79,12 @@ rely_on_breakdown() {
   of_each_part "every i, step in part.report.steps {
     step.reached == $keys.count(key => $is_in and key.standing.reached > i)
   }"
+  for state in 'pending(_)' expired canceled; do
+    of_each_part "every i, step in part.report.steps {
+      step.${state%(*} == $keys.count(key => $is_in
+        and key.standing.reached == i + 1 and key.standing.state is :$state)
+    }"
+  done
   of_each_part "every took: Duration {
     finishers(part.report, took)
       == $keys.count(key => $is_in and key.standing.state == :finished(took))
