@@ -1,7 +1,7 @@
 # Notes
 
 ## Open questions
-- What should a breakdown by listed beginnings do with selected keys that entered before the first of them? The ticket gives them no period, but leaving them out would break rule 15, which it doesn't name. So they get one extra part, which comes first and is shown as beginning at the first Moment. A caller who doesn't want it selects from the first beginning. If they should be left out, or the question refused, rule 15 or the ticket's refusals have to change.
+None.
 
 ## What must always hold
 1. No step's count exceeds the one before it.
@@ -22,6 +22,9 @@
 16. Unless narrowed, a list has exactly the keys that the selection's report counts, once each, in the order that their entries were fed, and with the standing that each has when asked about alone.
 17. A question changes nothing, and is refused at a time before `latest`.
 18. A period's report is exactly the report on the selected keys that entered in that period. A listed period includes its beginning and runs up to but not including the next, and the last has no end.
+19. Selected keys that entered before the first listed beginning have one extra part, which comes first and is shown as beginning at the first Moment.
+20. A program may rely on whatever README.md calls proved about any of the three breakdowns, and still be released, with any of the five types of key that README.md names.
+21. README.md's limits on memory, and its example for a server, are checked, so that they stay true.
 
 ## Other rules
 - A breakdown by period whose time and length, or time and beginnings, are both wrong is refused as out of time order.

@@ -128,6 +128,21 @@ test "keys that entered before the first beginning have a part of their own, unl
     == [PeriodReport { beginning: first, report: orders.report(hour(90)) }]
 }
 
+test "a list that begins after every entry has only the extra part, and none if selected from" {
+  expect_extra_part<Int>(1, 2)
+  expect_extra_part<Text>("1", "2")
+}
+
+fn expect_extra_part<K: Key + Copy + Owned>(one: K, two: K) {
+  var orders = Funnel<K>.new(["cart", "payment"], 1h)
+  orders.record(one, "cart", hour(0), segment: "web")
+  orders.record(two, "cart", hour(0), segment: "app")
+  orders.record(two, "payment", hour(0))
+
+  expect periods(orders.by_beginnings(hour(0), [hour(1)])) == [(first, [2, 1])]
+  expect orders.by_beginnings(hour(0), [hour(1)], Selection(from: hour(1))).is_empty()
+}
+
 test "listed periods are exact at the first and last Moments" {
   var ages = Funnel<Int>.new(["dawn"], 0s)
   for key, at in [first, first + 1us, last] { ages.record(key, "dawn", at) }
