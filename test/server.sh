@@ -34,6 +34,24 @@ test "nothing is refused when the clock is set back" {
     }
   }
 }
+
+test "cores that act at once are all counted, whatever the clock reads" (
+  first: Moment,
+  later: List<Moment>,
+) {
+  simulate(only: [], () => {
+    with Clock = WindupClock { readings: [first] + later } {
+      with Orders = new_orders() {
+        seen = cores.map([1, 2, 3], order => {
+          Orders.record(order, "cart")
+          Orders.report().steps[0].reached
+        })
+
+        expect seen.min() != 0 and seen.max() == 3
+      }
+    }
+  })
+}
 END
 
 # Four cores record 250,000 carts each, and a refusal would end the program.
@@ -42,3 +60,15 @@ test "$(cat ../printed)" = "carts: 1000000"
 
 # It takes half a second, but other scripts are running too.
 timeout 10 out/main > /dev/null 2>&1
+
+# No state of the funnel and no reading of the clock gets an event or a question refused.
+cat >> src/main.stet <<'END'
+
+pub fn record_and_ask(edit orders: LiveFunnel, order: Int, event: Str) {
+  claim succeeds
+
+  orders.record(order, event)
+  _ = orders.report()
+}
+END
+stet prove
