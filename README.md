@@ -183,6 +183,53 @@ paid: 1
 ```
 If a sender's clock may run a little fast, you can allow a margin. But an event inside it moves `latest` ahead by that much, and whatever is dated before it is refused. When you replay an old feed, compare with the time that each event arrived.
 
+## In a server
+Keep the funnel behind a `locked port`, where it's changed in place, and read the clock while you hold the lock. Here four cores feed one funnel and ask for reports, which takes about half a second. Nothing is refused, even if the clock is set back.
+
+```stet
+import acme/funnel { Funnel, OutOfOrder, Report }
+import cores
+
+type LiveFunnel { funnel: Funnel<Int> }
+
+// Each call holds the lock from start to finish.
+locked port Orders = LiveFunnel { record, report }
+
+// If the clock has been set back, time stands still at the latest event until it catches up.
+fn LiveFunnel.now(self) -> Moment {
+  clock = Clock.now()
+  max(clock, @funnel.latest else clock)
+}
+
+// The time is read under the lock, so no other core can record a later one first.
+fn LiveFunnel.record(edit self, order: Int, event: Str) fails OutOfOrder {
+  @funnel.record(order, event, @now())
+}
+
+fn LiveFunnel.report(self) -> Report fails OutOfOrder { @funnel.report(@now()) }
+
+fn main() {
+  // This goes around `cores.each`, or each core would have a funnel of its own.
+  with Orders = LiveFunnel { funnel: Funnel.new(["cart", "payment", "delivery"], 72h) } {
+    cores.each(4, core => {
+      for n in 1..=250_000 {
+        Orders.record(core * 250_000 + n, "cart")
+        if n % 50_000 == 0 { Log.line("core {core} sees {Orders.report().steps[0].reached} carts") }
+      }
+    })
+
+    Console.print("carts: {Orders.report().steps[0].reached}")
+  }
+}
+```
+```text
+carts: 1000000
+```
+- **Don't read the clock first and pass the time in.** Another core can record a later time before you get the lock, and then your event is refused and goes uncounted. That happened to one cart in twenty.
+- **Events that carry their own times have to be put in order first.** The lock doesn't do that. Merge them into one feed that's sorted by time, hold each back until nothing earlier can arrive, and ask at `latest`.
+- While a clock that was set back catches up, every event gets the same time. So no allowance runs out, and finish times can be too short.
+- Feeders wait while a question is answered, and each question but `standing` looks at every key.
+
 ## What's proved
 These hold for any steps and any feed. history.stet defines what an attempt is, and when it's expired or canceled.
 
