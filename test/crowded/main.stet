@@ -1,30 +1,6 @@
-// Runs a built funnel on the feed that we've found to take the most memory. A million orders in ten
-// segments are all under way at once. Then most finish, in a scattered order, so that the report
-// has many times to sort while the rest still hold on to their memory. It also times the
-// breakdowns.
+// Runs a built funnel on a million orders. It checks a report's memory, and times the breakdowns.
 
-import funnel { Funnel }
-import unix { Process }
-
-const order_count = 1_000_000
-const delivery_count = 950_000
-const year = 365 * 24h
-
-fn a_year_of_orders() -> Funnel<Int> {
-  var orders = Funnel<Int>.new(["cart", "payment", "delivery"], year, cancels: ["refund"])
-  for order in 0..order_count {
-    at = Moment.epoch() + year / order_count * order
-    orders.record(order, "cart", at, segment: "channel {order % 10}")
-    orders.record(order, "payment", at)
-  }
-
-  // 7919 is a prime, so no order comes up twice.
-  for turn in 0..delivery_count {
-    orders.record(turn * 7919 % order_count, "delivery", Moment.epoch() + year)
-  }
-
-  orders
-}
+import ../support/crowd { a_year_of_orders, delivery_count, order_count, peak_bytes, year }
 
 // `question` returns whether its answer was right.
 fn time_of<E>(question: fn() -> Bool fails E) -> Duration fails E {
@@ -42,8 +18,7 @@ fn main() -> u8 {
     return 1
   }
 
-  :ok(_, _, peak) =
-    Process.resource_usage() else panic("the system didn't report the memory in use")
+  peak = peak_bytes()
   if peak > 160_000_000 {
     Log.line("a million orders took {peak} bytes")
     return 1
