@@ -13,8 +13,25 @@ check_row() {
   test "$2" -le $((limit * 1000000))
 }
 
-"$scratch/memory" > "$scratch/peaks"
+"$scratch/memory" everything > "$scratch/peaks"
 read -r report breakdowns list < "$scratch/peaks"
 check_row 'A report' "$report"
 check_row 'Then breakdowns' "$breakdowns"
 check_row 'Then a list' "$list"
+
+peak=$("$scratch/memory" parts)
+check_row 'Or just a breakdown' "$peak"
+
+# A list takes at most `fixed` bytes for each key, and `percent` of its key's and segment's lengths.
+sed -n 's/.* at most \([0-9]*\) bytes for each key, plus \([0-9]*\)% of .*/\1 \2/p' README.md \
+  > "$scratch/rule"
+read -r fixed percent < "$scratch/rule"
+
+# The allocator rounds 1,025 and 1,537 bytes up by the most, of the lengths that we've tried.
+for key in 9 129 1025 1537; do
+  for segment in 1 17 257 1025 1537 2000; do
+    each=$("$scratch/memory" list $key $segment)
+    echo "a list took $each bytes for each key of $key bytes in a segment of $segment"
+    test "$each" -le $((fixed + (key + segment) * percent / 100))
+  done
+done
