@@ -59,7 +59,22 @@ Time order is for the whole feed: recording a step or a cancel, and asking any q
 - A lost key's reason comes from its furthest attempt, which is the one that did the most steps, and of several such, the one that began last. The key is canceled if a cancel came while that attempt had time, and otherwise it's expired. So an order that's paid, refunded and then left in a new cart is canceled after payment.
 - A key finishes once, and is timed from the latest start that led to that finish.
 
-Every key that has started is remembered, so that it can't count twice. So is each segment that a key entered in, once. A million Int keys in three steps and ten segments took 120 to 140 MB and under half a second, with their report. A breakdown of them took two or three reports' time, even a year's by the hour or by a list of its days. Each part of a breakdown is a whole report, though, so one with a part for every key takes far longer. A funnel lives in memory, and can't be saved.
+## Memory and speed
+Every key that has started is remembered, so that it can't count twice. So is each segment that a key entered in, once. A funnel lives in memory, and can't be saved.
+
+Answers take memory too, so size a machine by the questions that you'll ask. These are a whole program's peaks, with a million Int keys in three steps and ten segments of nine bytes, on the feed that we've found to take the most. Each answer is kept.
+
+| What's asked for | Measured | Limit |
+|-|-|-|
+| A report | 140 MB | 160 MB |
+| Then breakdowns by day, by hour and by segment, in 365, 8,760 and 10 parts | 196 MB | 220 MB |
+| Then a list of all the keys | 278 MB | 310 MB |
+| Or just a breakdown that has a part for every key | 515 MB | 600 MB |
+
+- **A list has its own copy of every key and of that key's segment.** With Int or Text keys, it takes at most 150 bytes for each key, plus 150% of the bytes in the key and its segment. So with segments of 2,000 bytes, a list of a million took 2.3 GB, though reports and breakdowns took no more than above. To list fewer, use a selection, `reached` or `state`.
+- Each part of a breakdown is a whole report, with its own copy of the steps' names. More steps, longer keys or a segment for each key take more than the table says, and so do several questions at once.
+
+Feeding those million keys and reporting on them took under half a second. A breakdown took two or three reports' time, even a year's by the hour or by a list of its days, but one with a part for every key takes far longer.
 
 A development build takes up to 20 MB more. With many keys, it may also note that testing a `where` in `Entries.push` is slow. That one is proved, so a plain build or a release never tests it.
 
