@@ -22,6 +22,9 @@ check_row 'Then a list' "$list"
 peak=$("$scratch/memory" parts)
 check_row 'Or just a breakdown' "$peak"
 
+peak=$("$scratch/memory" copy)
+check_row 'Or just a copy' "$peak"
+
 # A list takes at most `fixed` bytes for each key, and `percent` of its key's and segment's lengths.
 sed -n 's/.* at most \([0-9]*\) bytes for each key, plus \([0-9]*\)% of .*/\1 \2/p' README.md \
   > "$scratch/rule"

@@ -29,6 +29,14 @@ fn part_for_each_key() {
   if parts.size != order_count { panic("some keys share a part") }
 }
 
+fn feed_a_copy() {
+  orders = a_year_of_orders()
+  var other = copy orders
+  other.record(0, "refund", now + 1s)
+  Console.print("{peak_bytes()}")
+  if orders.latest == other.latest { panic("the copy isn't separate") }
+}
+
 // Prints what a list takes for each of its keys.
 fn list_texts(key_bytes: Int, segment_bytes: Int) {
   var orders = Funnel<Text>.new(["cart", "payment", "delivery"], year)
@@ -46,6 +54,7 @@ fn main() {
   match Env.args() {
     ["everything"] => ask_everything()
     ["parts"] => part_for_each_key()
+    ["copy"] => feed_a_copy()
     ["list", key, segment] =>
       list_texts(key.to_int() else panic("not a size"), segment.to_int() else panic("not a size"))
     else => panic("test/memory.sh gives the arguments")
