@@ -70,8 +70,10 @@ Answers take memory too, so size a machine by the questions that you'll ask. The
 | Then breakdowns by day, by hour and by segment, in 365, 8,760 and 10 parts | 196 MB | 220 MB |
 | Then a list of all the keys | 278 MB | 310 MB |
 | Or just a breakdown that has a part for every key | 515 MB | 600 MB |
+| Or just a copy of the funnel | 212 MB | 250 MB |
 
 - **A list has its own copy of every key and of that key's segment.** With Int or Text keys, it takes at most 150 bytes for each key, plus 150% of the bytes in the key and its segment. So with segments of 2,000 bytes, a list of a million took 2.3 GB, though reports and breakdowns took no more than above. To list fewer, use a selection, `reached` or `state`.
+- **Copying a funnel copies what it keeps for every key,** so the time and memory grow with their number. One copy of that million took 30 ms and 90 MB. Stet makes a copy wherever you store a funnel and go on using the original, so pass it to a function plainly or with `edit`.
 - Each part of a breakdown is a whole report, with its own copy of the steps' names. More steps, longer keys or a segment for each key take more than the table says, and so do several questions at once.
 
 Feeding those million keys and reporting on them took under half a second. A breakdown took two or three reports' time, even a year's by the hour or by a list of its days, but one with a part for every key takes far longer.
@@ -199,7 +201,9 @@ paid: 1
 If a sender's clock may run a little fast, you can allow a margin. But an event inside it moves `latest` ahead by that much, and whatever is dated before it is refused. When you replay an old feed, compare with the time that each event arrived.
 
 ## In a server
-Keep the funnel behind a `locked port`, where it's changed in place, and read the clock while you hold the lock. Here four cores feed one funnel and ask for reports, which takes about half a second. Nothing is refused, even if the clock is set back.
+**Don't keep a funnel in `shared_state`,** or in any other state that's changed through a draft, even as a row of a `Table`. The whole funnel is copied for every event, so 5,000 carts took 0.3 seconds, and 20,000 took 7. A draft guards against a panic halfway through a change, and no call of a funnel panics.
+
+Keep it behind a `locked port`, where it's changed in place, and read the clock while you hold the lock. Here four cores feed one funnel and ask for reports, which takes about half a second. Nothing is refused, even if the clock is set back.
 
 ```stet
 import acme/funnel { Funnel, OutOfOrder, Report }
