@@ -284,6 +284,9 @@ These hold for a report on all the keys, on a selection or on one part of a brea
 - What's kept for a key has a fixed limit, however many events it has: at most one timestamp per step, its entry time included. Besides those it has just its segment, how many steps it reached, whether it was canceled and how long it took.
 - No call panics: no index is out of range, no division is by zero and no count overflows.
 
+### Relying on them
+A claim of yours, or `must not panic`, can rely on all of the above about any of the three breakdowns. To speak of the keys in a part, use `list`, as in `part.report.steps[0].reached == orders.list(now).count(key => key.segment == part.segment)`. test/every_claim.sh has a wording of each rule that's proved with no help. One that's worded differently, or joins several, may need proof steps of your own.
+
 ### Where the proofs stop
 - They're checked for five types of key: an Int, a Text, bytes, a tuple and a record (proved.stet).
 - If your program makes a claim, even one that isn't about the funnel, your release may prove the package's claims again for your type of key. So may a `must not panic` that needs them. That proof fails for `()` and for a variant with one empty case, and then there's no release. Otherwise those two work as keys.
@@ -292,9 +295,11 @@ These hold for a report on all the keys, on a selection or on one part of a brea
 - `percentile` panics if it's given a `percent` outside 0 to 100. That's checked at run time, unless your code is proved to keep it in range.
 
 ## What's only tested
-- Memory in bytes. A key's later events allocate nothing once it has been as far as it goes (tests/memory.tests). In a built program, five million events for one key take under 2 MB, and a million keys under 160 MB (test/large.stet). So do a million in ten segments, on the feed that we've found to take the most (test/crowded.sh).
+- Memory in bytes. A key's later events allocate nothing once it has been as far as it goes (tests/memory.tests). In a built program, five million events for one key take under 2 MB, and a million keys under 160 MB (test/large.stet). So do a million in ten segments, on the feed that we've found to take the most (test/crowded.sh). test/memory.sh reads each limit under "Memory and speed" from this page, and checks it.
 - Speed. A breakdown of those, by segment, by the hour for a year or by a list of that year's days, takes no longer than five reports (test/crowded.sh).
 - What a refusal holds and says: which `InvalidPlan` or `InvalidBeginnings` it is, which of its two refusals `by_period` or `by_beginnings` gives, the times or the position in each, and the messages.
 - That the definitions in history.stet mean what this page says. The package is compared with a separate model that keeps every attempt (tests/model.tests).
 - That a caller who names no segment or selection can still handle just `OutOfOrder`, pass `record` and `report` as functions, and keep a funnel in a constant (tests/callers.tests).
-- That another project can use the package. test/user.sh adds it to a new one with no warning of unproved guards, and releases and runs the four examples above, programs with seven kinds of key, and one under `must not panic`. test/guards.sh checks that no call has a guard that such a line could reject.
+- That another project can use the package. test/user.sh adds it to a new one with no warning of unproved guards, and releases and runs the first four examples above, programs with seven kinds of key, and one under `must not panic`. test/guards.sh checks that no call has a guard that such a line could reject.
+- That a program which relies on a breakdown is released. test/small_claims.sh releases small ones with Int and Text keys, and test/every_claim.sh one that relies on every rule, with Int keys. slow/every_key.sh does that for all five types of key. It takes a few minutes, so run it by hand after you change a claim.
+- The example for a server. test/server.sh releases and runs it as shown, and tests it with racing cores and a clock that jumps. It also proves, for that example's code, that no event or report is refused.

@@ -101,3 +101,6 @@ All of it was through callers in separate projects, which aren't committed.
 - **Other hosts.** One caller was built as a program, and as libraries for JavaScript, Wasm and Python. On 250,000 calls, all four agreed with a new model that follows every attempt. The calls included every question, copies of a funnel that were then fed apart, times around 2^53 microseconds and at both ends, and segments that UTF-16 would sort differently.
 - **A user's own claims.** Claims that rely on `report`, `standing`, `list`, `by_period` and the finish times were released. So were programs with a claim and a key that's a Uuid, a Moment, a Decimal, a Char, an i128, a Frozen, a list of texts, or a refined or distinct type, once the function with the claim left out `by_beginnings`.
 - **Long and shared use.** Four cores fed a million tied carts to one funnel, and none was lost. A Map of 10,000 funnels counted a million keys rightly. A thousand rounds of reports, breakdowns and lists on 100,000 keys stayed at 27 MB. `percentile` panics at -1 and 101, as README.md says.
+
+### Since then
+Both bugs are fixed, along with the unproved index. README.md now covers the three gaps. The owner has also settled the first review's gap 1, which is rule 19 in NOTES.md.
