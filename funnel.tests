@@ -1,4 +1,4 @@
-import ./helpers { minute }
+import ./helpers { first_moment, last_moment, minute }
 
 fn checkout() -> Funnel<Text> {
   Funnel<Text>.new(["cart", "pay", "deliver"], 10m, cancels: ["quit"])
@@ -64,16 +64,14 @@ test "a key can be a borrowed text or a tuple" {
 }
 
 test "the first and last Moments are measured exactly" {
-  first = Moment.checked_from_micros(-(1 << 59)) else panic("it's the first Moment")
-  last = Moment.checked_from_micros(1 << 59) else panic("it's the last Moment")
   shortfall = each(0us, 1us)
-  var ages = Funnel<Int>.new(["dawn", "dusk"], last - first - shortfall)
-  ages.record(1, "dawn", first)
-  ages.record(1, "dusk", last)
-  ages.record(2, "dawn", last)
-  expected: State = if shortfall == 0us { :finished(last - first) } else { :expired }
-  expect ages.standing(1, last)?.state == expected
-  expect ages.standing(2, last)?.state == :pending(last)
+  var ages = Funnel<Int>.new(["dawn", "dusk"], last_moment - first_moment - shortfall)
+  ages.record(1, "dawn", first_moment)
+  ages.record(1, "dusk", last_moment)
+  ages.record(2, "dawn", last_moment)
+  expected: State = if shortfall == 0us { :finished(last_moment - first_moment) } else { :expired }
+  expect ages.standing(1, last_moment)?.state == expected
+  expect ages.standing(2, last_moment)?.state == :pending(last_moment)
 }
 
 test "a funnel with no events reports zeros" {

@@ -2,6 +2,9 @@
 
 const first_moment = Moment.checked_from_micros(-(1 << 59)) else panic("it's the first Moment")
 
+// The claims below share this constant with the code, so it has a claim of its own.
+claim every at: Moment { first_moment <= at }
+
 pub type Length = Duration where it > 0s
 
 // Periods were to have this `length`, which is zero or less.
@@ -33,7 +36,7 @@ pub fn beginning_of(at: Moment, length: Length, origin: Moment) -> Moment {
   spec lengths = (at.micros() - origin.micros()).floor_div(length.micros())
   spec exact = origin.micros() + lengths * length.micros()
 
-  claim result.micros() == max(exact, -(1 << 59))
+  claim result.micros() == max(exact, first_moment.micros())
   claim result <= at and at - result < length
 
   // The time between two Moments is exact, so only the result can be clamped.
@@ -47,7 +50,7 @@ pub spec fn are_beginnings(times: [Moment]) -> Bool {
 
 // Whether a period begins at `time`, counting the one that's before all of `beginnings`.
 pub spec fn is_beginning(time: Moment, beginnings: [Moment]) -> Bool {
-  beginnings.has(time) or time.micros() == -(1 << 59)
+  beginnings.has(time) or time == first_moment
 }
 
 // Whether `at` is in the period that runs from `beginning` up to the next of `beginnings`, if any.

@@ -1,4 +1,4 @@
-const first_micros = -(1 << 59)
+import ./helpers
 
 test "a period begins a whole number of lengths from the origin" (
   at: Moment,
@@ -8,7 +8,7 @@ test "a period begins a whole number of lengths from the origin" (
   positive = max(length.abs(), 1us)
   lengths = (at.micros() - origin.micros()).floor_div(positive.micros())
   exact = origin.micros() + lengths * positive.micros()
-  expect beginning_of(at, positive, origin).micros() == max(exact, first_micros)
+  expect beginning_of(at, positive, origin).micros() == max(exact, helpers.first_moment.micros())
 }
 
 expect "{InvalidPeriod { length: -1s }}"

@@ -2,16 +2,10 @@
 
 import funnel { Funnel, InvalidBeginnings, OutOfOrder, PeriodReport, Selection, StepCount }
 import time
-import ./shop { five_orders, hour, reached }
-
-const first = Moment.checked_from_micros(-(1 << 59)) else panic("it's the first Moment")
-const last = Moment.checked_from_micros(1 << 59) else panic("it's the last Moment")
+import ../helpers { first_moment, last_moment }
+import ./shop { five_orders, hour, periods, reached }
 
 fn hours(numbers: [Int]) -> List<Moment> { numbers.map(hour) }
-
-fn periods(parts: [PeriodReport]) -> List<(Moment, List<Int>)> {
-  parts.map(part => (part.beginning, reached(part.report)))
-}
 
 test "each period runs up to the next beginning, and the last has no end" {
   parts = five_orders().by_beginnings(hour(90), hours([0, 5, 30]))
@@ -121,11 +115,11 @@ test "a key belongs to the calendar month in which it entered" {
 test "keys that entered before the first beginning have a part of their own, unless unselected" {
   orders = five_orders()
   expect periods(orders.by_beginnings(hour(90), hours([24, 48])))
-    == [(first, [2, 2, 1]), (hour(24), [2, 1, 0]), (hour(48), [1, 0, 0])]
+    == [(first_moment, [2, 2, 1]), (hour(24), [2, 1, 0]), (hour(48), [1, 0, 0])]
   expect periods(orders.by_beginnings(hour(90), hours([24, 48]), Selection(from: hour(24))))
     == [(hour(24), [2, 1, 0]), (hour(48), [1, 0, 0])]
   expect orders.by_beginnings(hour(90), [hour(200)])
-    == [PeriodReport { beginning: first, report: orders.report(hour(90)) }]
+    == [PeriodReport { beginning: first_moment, report: orders.report(hour(90)) }]
 }
 
 test "a list that begins after every entry has only the extra part, and none if selected from" {
@@ -139,14 +133,16 @@ fn expect_extra_part<K: Key + Copy + Owned>(one: K, two: K) {
   orders.record(two, "cart", hour(0), segment: "app")
   orders.record(two, "payment", hour(0))
 
-  expect periods(orders.by_beginnings(hour(0), [hour(1)])) == [(first, [2, 1])]
+  expect periods(orders.by_beginnings(hour(0), [hour(1)])) == [(first_moment, [2, 1])]
   expect orders.by_beginnings(hour(0), [hour(1)], Selection(from: hour(1))).is_empty()
 }
 
 test "listed periods are exact at the first and last Moments" {
   var ages = Funnel<Int>.new(["dawn"], 0s)
-  for key, at in [first, first + 1us, last] { ages.record(key, "dawn", at) }
+  for key, at in [first_moment, first_moment + 1us, last_moment] { ages.record(key, "dawn", at) }
 
-  expect periods(ages.by_beginnings(last, [first, last])) == [(first, [2]), (last, [1])]
-  expect periods(ages.by_beginnings(last, [first + 1us])) == [(first, [1]), (first + 1us, [2])]
+  expect periods(ages.by_beginnings(last_moment, [first_moment, last_moment]))
+    == [(first_moment, [2]), (last_moment, [1])]
+  expect periods(ages.by_beginnings(last_moment, [first_moment + 1us]))
+    == [(first_moment, [1]), (first_moment + 1us, [2])]
 }

@@ -1,7 +1,8 @@
 // Breaks a shop's orders down by their entries.
 
-import funnel { Funnel, PeriodReport, SegmentReport, Selection }
-import ./shop { five_orders, hour, reached, shop_after }
+import funnel { Funnel, SegmentReport, Selection }
+import ../helpers { first_moment, last_moment }
+import ./shop { five_orders, hour, periods, reached, shop_after }
 
 fn segments(parts: [SegmentReport]) -> List<(Text, List<Int>)> {
   parts.map(part => (part.segment, reached(part.report)))
@@ -21,10 +22,6 @@ test "segments are in byte order" {
   )
   expect orders.by_segment(hour(0)).map(part => part.segment)
     == ["", "Z", "a", "ab", "b", "é", "～", "😀"]
-}
-
-fn periods(parts: [PeriodReport]) -> List<(Moment, List<Int>)> {
-  parts.map(part => (part.beginning, reached(part.report)))
 }
 
 test "a breakdown by period has each period in which a selected key entered" {
@@ -52,17 +49,17 @@ test "an old period's counts change when a key starts again" {
 }
 
 test "periods and selections are exact at the first and last Moments" {
-  first = Moment.checked_from_micros(-(1 << 59)) else panic("it's the first Moment")
-  last = Moment.checked_from_micros(1 << 59) else panic("it's the last Moment")
   var ages = Funnel<Int>.new(["dawn"], 0s)
-  for key, at in [first, first + 1us, last] { ages.record(key, "dawn", at) }
+  for key, at in [first_moment, first_moment + 1us, last_moment] { ages.record(key, "dawn", at) }
 
   // The first of these periods would begin before the first Moment.
-  expect periods(ages.by_period(last, last - first, first + 1us))
-    == [(first, [1]), (first + 1us, [2])]
-  expect periods(ages.by_period(last, last - first, each(first, last)))
-    == [(first, [2]), (last, [1])]
-  expect periods(ages.by_period(last, 1us, last)) == [(first, [1]), (first + 1us, [1]), (last, [1])]
-  expect reached(ages.report(last, Selection(from: first))) == [3]
-  expect reached(ages.report(last, Selection(before: last))) == [2]
+  expect periods(ages.by_period(last_moment, last_moment - first_moment, first_moment + 1us))
+    == [(first_moment, [1]), (first_moment + 1us, [2])]
+  expect periods(
+    ages.by_period(last_moment, last_moment - first_moment, each(first_moment, last_moment))
+  ) == [(first_moment, [2]), (last_moment, [1])]
+  expect periods(ages.by_period(last_moment, 1us, last_moment))
+    == [(first_moment, [1]), (first_moment + 1us, [1]), (last_moment, [1])]
+  expect reached(ages.report(last_moment, Selection(from: first_moment))) == [3]
+  expect reached(ages.report(last_moment, Selection(before: last_moment))) == [2]
 }

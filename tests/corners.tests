@@ -1,7 +1,7 @@
 // Tries the corners of each call, as a user sees them. Times are in hours.
 
 import funnel { Funnel, InvalidBeginnings, InvalidPeriod, Report, Selection, Standing }
-import ./shop { five_orders, hour, reached, shop_after }
+import ./shop { five_orders, hour, periods, reached, shop_after }
 
 test "a funnel with no events has no parts, and still refuses bad periods" {
   orders = Funnel<Text>.new(["cart", "payment", "delivery"], 72h, cancels: ["refund"])
@@ -82,8 +82,7 @@ test "each part has its own finishers' times" {
 test "a selection ends the last listed period" {
   (end, last_carts) = each((hour(80), 2), (hour(80) + 1us, 3))
   parts = five_orders().by_beginnings(hour(90), [hour(0), hour(24)], Selection(before: end))
-  expect parts.map(part => (part.beginning, reached(part.report)))
-    == [(hour(0), [2, 2, 1]), (hour(24), [last_carts, 1, 0])]
+  expect periods(parts) == [(hour(0), [2, 2, 1]), (hour(24), [last_carts, 1, 0])]
 }
 
 test "a first step that's also the last doesn't change a key's entry" {

@@ -4,7 +4,7 @@ import funnel {
   Funnel, ListedKey, OutOfOrder, Report, Selection, Standing, State, StateKind, StepCount,
 }
 import random
-import ../helpers { minute }
+import ../helpers { first_moment, minute }
 
 data Rules { steps: List<Text>, allowance: Duration }
 data Event { key: Int, name: Text, at: Moment, segment: Text = "" }
@@ -172,7 +172,7 @@ fn model_listed_beginning(at: Moment, beginnings: [Moment]) -> Moment {
     if at >= beginning and not has_ended { return beginning }
   }
 
-  Moment.checked_from_micros(-(1 << 59)) else panic("it's the first Moment")
+  first_moment
 }
 
 fn is_in_state(standing: Standing, kind: StateKind) -> Bool {

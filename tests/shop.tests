@@ -1,6 +1,6 @@
 // The shop that the tests follow. Times are in hours.
 
-import funnel { Funnel, Report }
+import funnel { Funnel, PeriodReport, Report }
 
 pub fn hour(n: Int) -> Moment { Moment.epoch() + n * 1h }
 
@@ -30,3 +30,8 @@ pub fn five_orders() -> Funnel<Text> {
 
 // How many reached each step.
 pub fn reached(report: Report) -> List<Int> { report.steps.map(step => Int(step.reached)) }
+
+// When each period begins, and how many reached each step in it.
+pub fn periods(parts: [PeriodReport]) -> List<(Moment, List<Int>)> {
+  parts.map(part => (part.beginning, reached(part.report)))
+}
