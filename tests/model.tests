@@ -184,74 +184,121 @@ fn is_in_state(standing: Standing, kind: StateKind) -> Bool {
   }
 }
 
-test "selections, breakdowns and lists agree with the model on random feeds" (seed: u32) {
-  var rng = random.new(seed)
-  names = ["a", "b", "c", "a", "b", "c", "other", "quit"]
-  segments: List<Text> = ["web", "", "app", "App", "apps"]
-  steps = List.filled_by(1 + rng.below(3), _ => Text(names[rng.below(3)]))
-  rules = Rules { steps, allowance: rng.below(30) * 1m }
+// A question about a funnel that has had a random feed, and the keys that the model selects for it.
+data Question {
+  subject: Funnel<Int>,
+  rules: Rules,
+  now: Moment,
+  selection: Selection,
+  keys: List<ListedKey<Int>>,
+}
 
-  var subject = Funnel<Int>.new(rules.steps, rules.allowance, cancels), log = List<Event>()
-  var clock = minute(-20)
+const segments: List<Text> = ["web", "", "app", "App", "apps"]
+
+// Its events are in time order, from twenty minutes before the epoch.
+fn random_feed(edit rng: random.Rng) -> List<Event> {
+  names = ["a", "b", "c", "a", "b", "c", "other", "quit"]
+  var feed = List<Event>(), clock = minute(-20)
   for _ in 0..120 {
     if rng.below(3) == 0 { clock += 1m }
-    event = Event {
+    feed.push(Event {
       key: rng.below(15),
       name: names[rng.below(names.size)],
       at: clock,
       segment: segments[rng.below(segments.size)],
-    }
-
-    subject.record(event.key, event.name, event.at, event.segment)
-    log.push(event)
+    })
   }
 
-  for _ in 0..10 {
-    now = clock + rng.below(20) * 1m
+  feed
+}
+
+// Ten questions about one funnel.
+fn random_questions(edit rng: random.Rng) -> List<Question> {
+  steps = List.filled_by(1 + rng.below(3), _ => Text(["a", "b", "c"][rng.below(3)]))
+  rules = Rules { steps, allowance: rng.below(30) * 1m }
+  feed = random_feed(edit rng)
+  var subject = Funnel<Int>.new(rules.steps, rules.allowance, cancels)
+  for event in feed {
+    subject.record(event.key, event.name, event.at, event.segment)
+  }
+
+  List.filled_by(10, _ => {
+    now = feed[feed.size - 1].at + rng.below(20) * 1m
     start = minute(rng.below(30) - 25)
     from = if rng.below(2) == 0 { start } else { none }
     before = if rng.below(2) == 0 { start + rng.below(30) * 1m } else { none }
     segment = segments.get(rng.below(2 * segments.size))
-    selection = Selection(from, before, segment)
 
-    var keys = model_list(rules, log, now)
+    var keys = model_list(rules, feed, now)
     if from is some(time) { keys.retain(key => key.entered >= time) }
     if before is some(time) { keys.retain(key => key.entered < time) }
     if segment is some(name) { keys.retain(key => key.segment == name) }
-    expect subject.list(now, selection) == keys
+    Question { subject, rules, now, selection: Selection(from, before, segment), keys }
+  })
+}
+
+// The parts have to be those of the model's `groups`, in the order of their labels.
+fn expect_parts<Label: Key + Copy + Owned + Ordered>(
+  parts: [(Label, Report)],
+  rules: Rules,
+  groups: Map<Label, List<ListedKey<Int>>>,
+) {
+  expect parts.map(part => part.0) == groups.keys().sorted()
+  for (label, report) in parts {
+    expect_report(report, rules, groups[label].map(key => key.standing))
+  }
+}
+
+test "a selection's report agrees with the model" (seed: u32) {
+  var rng = random.new(seed)
+  for Question { subject, rules, now, selection, keys } in random_questions(edit rng) {
     expect_report(subject.report(now, selection), rules, keys.map(key => key.standing))
+  }
+}
 
-    by_segment = subject.by_segment(now, selection)
-    in_segment = keys.group_by(key => key.segment)
-    expect by_segment.map(part => part.segment) == in_segment.keys().sorted()
-    for part in by_segment {
-      expect_report(part.report, rules, in_segment[part.segment].map(key => key.standing))
-    }
+test "a breakdown by segment agrees with the model" (seed: u32) {
+  var rng = random.new(seed)
+  for Question { subject, rules, now, selection, keys } in random_questions(edit rng) {
+    parts = subject.by_segment(now, selection)
+    groups = keys.group_by(key => key.segment)
+    expect_parts(parts.map(part => (part.segment, part.report)), rules, groups)
+  }
+}
 
+test "a breakdown by period agrees with the model" (seed: u32) {
+  var rng = random.new(seed)
+  for Question { subject, rules, now, selection, keys } in random_questions(edit rng) {
     (length, origin) = ((1 + rng.below(12)) * 1m, minute(rng.below(200) - 100))
-    by_period = subject.by_period(now, length, origin, selection)
-    in_period = keys.group_by(key => model_beginning(key.entered, length, origin))
-    expect by_period.map(part => part.beginning) == in_period.keys().sorted()
-    for part in by_period {
-      expect_report(part.report, rules, in_period[part.beginning].map(key => key.standing))
-    }
+    parts = subject.by_period(now, length, origin, selection)
+    groups = keys.group_by(key => model_beginning(key.entered, length, origin))
+    expect_parts(parts.map(part => (part.beginning, part.report)), rules, groups)
+  }
+}
 
+test "a breakdown by listed beginnings agrees with the model" (seed: u32) {
+  var rng = random.new(seed)
+  for Question { subject, rules, now, selection, keys } in random_questions(edit rng) {
     var beginnings: List<Moment> = [minute(rng.below(40) - 35)]
     for previous in 0..rng.below(10) {
       beginnings.push(beginnings[previous] + (1 + rng.below(8)) * 1m)
     }
 
-    by_beginnings = subject.by_beginnings(now, beginnings, selection)
-    in_listed = keys.group_by(key => model_listed_beginning(key.entered, beginnings))
-    expect by_beginnings.map(part => part.beginning) == in_listed.keys().sorted()
-    for part in by_beginnings {
-      expect_report(part.report, rules, in_listed[part.beginning].map(key => key.standing))
-    }
+    parts = subject.by_beginnings(now, beginnings, selection)
+    groups = keys.group_by(key => model_listed_beginning(key.entered, beginnings))
+    expect_parts(parts.map(part => (part.beginning, part.report)), rules, groups)
+  }
+}
+
+test "a list agrees with the model, whole or narrowed" (seed: u32) {
+  var rng = random.new(seed)
+  for Question { subject, now, selection, keys, .. } in random_questions(edit rng) {
+    expect subject.list(now, selection) == keys
 
     reached = if rng.below(2) == 0 { rng.below(5) } else { none }
     state = StateKind.all.get(rng.below(6))
-    if reached is some(count) { keys.retain(key => key.standing.reached == count) }
-    if state is some(kind) { keys.retain(key => is_in_state(key.standing, kind)) }
-    expect subject.list(now, selection, reached, state) == keys
+    var narrowed = copy keys
+    if reached is some(count) { narrowed.retain(key => key.standing.reached == count) }
+    if state is some(kind) { narrowed.retain(key => is_in_state(key.standing, kind)) }
+    expect subject.list(now, selection, reached, state) == narrowed
   }
 }
