@@ -1,6 +1,7 @@
 # funnel
 A Stet package that counts how far keyed participants get through an ordered series of steps within a deadline. It reports how many reached each step, where they dropped out and how long the finishers took, for all the keys or by when and in which segment they entered, and it lists who stalled. It keeps at most one timestamp per step for each key, and never the events.
 
+## Counting orders
 Add it to your program with `stet add DIR acme/funnel`, where DIR is this folder and `acme` is any scope that you like.
 
 ```stet

@@ -2,7 +2,7 @@
 # Releases a user's program that relies on all that README.md calls proved about the three
 # breakdowns. It claims each thing in a user's words, with no spec function of the package's and no
 # proof step. Each argument is a key, for whose type it asks its questions. With none, that's an Int.
-. test/support/shop.sh
+. test/support/user_project.sh
 
 [ $# -gt 0 ] || set -- 1
 

@@ -1,9 +1,6 @@
 #!/bin/sh
 # Releases README.md's example for a server, with tests of its port beside it, and runs it.
-. test/support/shop.sh
-
-readme_block stet 5 > src/main.stet
-grep -q 'locked port' src/main.stet || { echo "README.md has no example for a server"; exit 1; }
+. test/support/user_project.sh
 
 cat > src/main.tests <<'END'
 import time
@@ -55,7 +52,7 @@ test "cores that act at once are all counted, whatever the clock reads" (
 END
 
 # Four cores record 250,000 carts each, and a refusal would end the program.
-release_prints "$(readme_block text 5)"
+release_example 'In a server'
 test "$(cat ../printed)" = "carts: 1000000"
 
 # It takes half a second, but other scripts are running too.

@@ -1,7 +1,7 @@
 #!/bin/sh
 # Releases small programs that each rely on one thing about a breakdown. They're released one at a
 # time, since a release only proves those of the package's claims that its program needs.
-. test/support/shop.sh
+. test/support/user_project.sh
 
 # Writes a program whose keys are `one` and `two`, of the type `key`. The first argument goes above
 # its main, and the second ends its main.

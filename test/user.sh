@@ -2,15 +2,15 @@
 # Adds the package to a separate project, and releases and runs programs there as a user would.
 # A user's release checks the package again for the user's own types, so it can fail where the
 # package's own passes.
-. test/support/shop.sh
+. test/support/user_project.sh
 
 # Adding it doesn't warn of anything unproved, such as a guard that could panic.
 if grep -i -e unproved -e 'not proved' ../added; then exit 1; fi
 
 # Each of the README's examples prints what the README says it does.
-for example in 1 2 3 4; do
-  readme_block stet $example > src/main.stet
-  release_prints "$(readme_block text $example)"
+for heading in 'Counting orders' 'Finding a bad day' 'Months and local days' 'Dates in the future'
+do
+  release_example "$heading"
 
   # It makes no claim, so its release has none to prove. If the package left it one, as a
   # `proved require` does, that proof could fail for some type of key.
@@ -69,12 +69,9 @@ fn main() {
   break_down(:guest_of(:member(3)))
 }
 END
-for _ in 1 2 3 4 5 6; do echo "2 5s 5s 5s"; done > ../expected
-echo "1 1 1" >> ../expected
-echo "1" >> ../expected
-stet release
-out/main > ../printed
-diff ../expected ../printed
+release_prints "$(for _ in 1 2 3 4 5 6; do echo "2 5s 5s 5s"; done)
+1 1 1
+1"
 
 # A program that rules out every panic can still feed a funnel and read its report.
 cat > src/main.stet <<'END'
@@ -95,8 +92,7 @@ fn main() {
   Console.print("{times.median()} {sizes} {orders.by_beginnings(now, [now], early).size}")
 }
 END
-stet release
-test "$(out/main)" = "5s [1, 1, 1] 1"
+release_prints "5s [1, 1, 1] 1"
 
 # A type of key may have a single value, as when a program follows just one participant.
 cat > src/main.stet <<'END'
@@ -109,5 +105,4 @@ fn main() {
   Console.print("{reached} {rollout.list(Moment.epoch()).size}")
 }
 END
-stet release
-test "$(out/main)" = "[1, 0] 1"
+release_prints "[1, 0] 1"
