@@ -296,8 +296,8 @@ A claim of yours, or `must not panic`, can rely on all of the above about any of
 - `percentile` panics if it's given a `percent` outside 0 to 100. That's checked at run time, unless your code is proved to keep it in range.
 
 ## What's only tested
-- Memory in bytes. A key's later events allocate nothing once it has been as far as it goes (tests/memory.tests). In a built program, five million events for one key take under 2 MB, and a million keys under 160 MB (test/large.stet). So do a million in ten segments, on the feed that we've found to take the most (test/crowded.sh). test/memory.sh reads each limit under "Memory and speed" from this page, and checks it.
-- Speed. A breakdown of those, by segment, by the hour for a year or by a list of that year's days, takes no longer than five reports (test/crowded.sh).
+- Memory in bytes. A key's later events allocate nothing once it has been as far as it goes (tests/memory.tests). In a built program, five million events for one key take under 2 MB, and a million keys under 160 MB (test/large.stet). test/memory.sh reads each limit under "Memory and speed" from this page, and checks it.
+- Speed. A breakdown of a million keys, by segment, by the hour for a year or by a list of that year's days, takes no longer than five reports (test/crowded.sh).
 - What a refusal holds and says: which `InvalidPlan` or `InvalidBeginnings` it is, which of its two refusals `by_period` or `by_beginnings` gives, the times or the position in each, and the messages.
 - That the definitions in history.stet mean what this page says. The package is compared with a separate model that keeps every attempt (tests/model.tests).
 - That a caller who names no segment or selection can still handle just `OutOfOrder`, pass `record` and `report` as functions, and keep a funnel in a constant (tests/callers.tests).

@@ -1,6 +1,5 @@
 #!/bin/sh
-# Checks memory and speed on a million orders, in a real build. A .stet script would get a
-# development build, which takes about 19 bytes more for each key that's under way.
+# Checks speed on a million orders, in a real build. A .stet script would get a development build.
 set -eu
 
 scratch=$(mktemp -d)

@@ -2,7 +2,7 @@
 // checks their answers, and the memory that they take.
 
 import funnel { Funnel }
-import unix { Process }
+import ./support/crowd { peak_bytes }
 
 const order_count = 1_000_000
 
@@ -36,13 +36,6 @@ fn one_busy_order() -> Bool {
   orders.standing(1, end)?.state == :finished(2s)
 }
 
-// The most memory that this process has held so far.
-fn peak_bytes() -> Int {
-  :ok(_, _, peak) =
-    Process.resource_usage() else panic("the system didn't report the memory in use")
-  peak
-}
-
 fn main() -> u8 {
   // The busy order goes first, since the million would hide its peak.
   baseline = peak_bytes()
@@ -62,7 +55,7 @@ fn main() -> u8 {
     return 1
   }
 
-  // The README gives 120 to 140 MB.
+  // Even this development build has to stay within 160 bytes a key, on an everyday feed.
   if peak_bytes() - baseline > 160 * order_count {
     Log.line("a million orders took {peak_bytes() - baseline} bytes")
     return 1

@@ -1,5 +1,6 @@
 #!/bin/sh
-# Checks a real build against the limits on memory, which it reads from README.md.
+# Checks a real build against the limits on memory, which it reads from README.md. A .stet
+# script would get a development build, which takes about 19 bytes more for each key under way.
 set -eu
 
 scratch=$(mktemp -d)

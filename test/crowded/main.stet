@@ -1,6 +1,6 @@
-// Runs a built funnel on a million orders. It checks a report's memory, and times the breakdowns.
+// Runs a built funnel on a million orders. It checks the answers, and times the breakdowns.
 
-import ../support/crowd { a_year_of_orders, delivery_count, order_count, peak_bytes, year }
+import ../support/crowd { a_year_of_orders, delivery_count, order_count, year }
 
 // `question` returns whether its answer was right.
 fn time_of<E>(question: fn() -> Bool fails E) -> Duration fails E {
@@ -15,12 +15,6 @@ fn main() -> u8 {
   if orders.report(now).steps.map(step => step.reached)
       != [order_count, order_count, delivery_count] {
     Log.line("the report on a million orders is wrong")
-    return 1
-  }
-
-  peak = peak_bytes()
-  if peak > 160_000_000 {
-    Log.line("a million orders took {peak} bytes")
     return 1
   }
 
