@@ -286,7 +286,7 @@ These hold for a report on all the keys, on a selection or on one part of a brea
 - No call panics: no index is out of range, no division is by zero and no count overflows.
 
 ### Relying on them
-A claim of yours, or `must not panic`, can rely on all of the above about any of the three breakdowns. To speak of the keys in a part, use `list`, as in `part.report.steps[0].reached == orders.list(now).count(key => key.segment == part.segment)`. test/every_claim.sh has a wording of each rule that's proved with no help. One that's worded differently, or joins several, may need proof steps of your own.
+A claim of yours, or `must not panic`, can rely on all of the above about any of the three breakdowns. To speak of the keys in a part, use `list`, as in `part.report.steps[0].reached == orders.list(now).count(key => key.segment == part.segment)`. claims/ has a program for each breakdown, with a wording of each rule that's proved with no help. One that's worded differently, or joins several, may need proof steps of your own.
 
 ### Where the proofs stop
 - They're checked for five types of key: an Int, a Text, bytes, a tuple and a record (proved.stet).
@@ -302,5 +302,5 @@ A claim of yours, or `must not panic`, can rely on all of the above about any of
 - That the definitions in history.stet mean what this page says. The package is compared with a separate model that keeps every attempt (tests/model.tests).
 - That a caller who names no segment or selection can still handle just `OutOfOrder`, pass `record` and `report` as functions, and keep a funnel in a constant (tests/callers.tests).
 - That another project can use the package. test/user.sh adds it to a new one with no warning of unproved guards, and releases and runs the first four examples above, programs with seven kinds of key, and one under `must not panic`. test/guards.sh checks that no call has a guard that such a line could reject.
-- That a program which relies on a breakdown is released. test/small_claims.sh releases small ones with Int and Text keys, and test/every_claim.sh one that relies on every rule, with Int keys. slow/every_key.sh does that for all five types of key. It takes a few minutes, so run it by hand after you change a claim.
+- That a program which relies on a breakdown is released. test/small_claims.sh releases small ones with Int and Text keys, and test/every_claim.sh those in claims/, with Int keys. slow/every_key.sh does that for all five types of key. It takes a few minutes, so run it by hand after you change a claim.
 - The example for a server. test/server.sh releases and runs it as shown, and tests it with racing cores and a clock that jumps. It also proves, for that example's code, that no event or report is refused.
