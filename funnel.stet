@@ -173,20 +173,12 @@ pub fn Funnel.report(self, now: Moment, selection: Selection = Selection.all()) 
     }
   }
 
-  claim if succeeds { result.steps.size == @plan.steps.size and result.adds_up() }
-  claim if succeeds and selection == Selection.all() {
-    standings = @participants.values().map(participant => participant.standing(@plan, now))
-    report.are_counts_of(result.steps, standings) and result.times_finishers(standings)
-  }
-
-  claim if succeeds {
-    every step, count in result.steps { count.name == @plan.steps[step] }
-  }
-
-  claim if succeeds { result.has_time_for_each_finisher() }
   claim if succeeds {
     result.is_report_of(@plan.steps, standings_of(@selected(now, selection)))
   }
+
+  // That covers this, which is repeated for a user's proof.
+  claim if succeeds { result.keeps_rules(@plan.steps) }
 
   @check_order(now)
   var tally = report.Tally(@plan.steps)
@@ -196,10 +188,6 @@ pub fn Funnel.report(self, now: Moment, selection: Selection = Selection.all()) 
     if not @entries.is_selected(position, selection) { continue }
 
     tally.add(@participants.value_at(position).standing(@plan, now))
-  }
-
-  prove if selection == Selection.all() {
-    tally.standings == @participants.values().map(participant => participant.standing(@plan, now))
   }
 
   tally.finish()

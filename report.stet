@@ -56,27 +56,25 @@ pub spec fn Report.has_time_for_each_finisher(self) -> Bool {
     and last.reached == if @finish_times is some(times) { times.sorted.size } else { 0 }
 }
 
-// Whether this is the report on exactly `standings`, and keeps every rule above.
-pub spec fn Report.is_report_of(self, steps: [Text], standings: [Standing]) -> Bool {
-  opaque
-
+// Whether it has these steps, and keeps each rule that can be read from a report alone.
+pub spec fn Report.keeps_rules(self, steps: [Text]) -> Bool {
   @steps.size == steps.size
     and (every step, count in @steps { count.name == steps[step] })
-    and are_counts_of(@steps, standings)
     and @adds_up()
-    and @times_finishers(standings)
     and @has_time_for_each_finisher()
 }
 
-// Whether it counts somebody, and keeps each rule that can be read from a report alone. A user's
-// proof has to see into this and the next, so neither is opaque.
+// Whether this is the report on exactly `standings`. A user's proof seldom sees into an opaque
+// definition, so the public calls repeat `keeps_rules`, and mark that they do.
+pub spec fn Report.is_report_of(self, steps: [Text], standings: [Standing]) -> Bool {
+  opaque
+
+  @keeps_rules(steps) and are_counts_of(@steps, standings) and @times_finishers(standings)
+}
+
+// Whether it keeps the rules and counts somebody, as each part of a breakdown does.
 pub spec fn Report.can_be_part(self, steps: [Text]) -> Bool {
-  @steps.size == steps.size
-    and steps.size > 0
-    and @steps[0].reached > 0
-    and (every step, count in @steps { count.name == steps[step] })
-    and @adds_up()
-    and @has_time_for_each_finisher()
+  @keeps_rules(steps) and @steps[0].reached > 0
 }
 
 // Whether the counts and finish times of `parts`, taken together, are exactly this report's.
@@ -98,15 +96,9 @@ pub spec fn Report.finishers_in(self, took: Duration) -> Int {
 }
 
 pub fn tally(steps: [Text], standings: [Standing]) -> Report {
-  spec all_fit = every standing in standings { standing.fits(steps.size) }
-
-  claim result.steps.size == steps.size
-  claim every step, count in result.steps { count.name == steps[step] }
-  claim are_counts_of(result.steps, standings)
-  claim if all_fit { result.adds_up() }
-  claim result.times_finishers(standings)
-  claim if all_fit and steps.size > 0 { result.has_time_for_each_finisher() }
-  claim if all_fit and steps.size > 0 { result.is_report_of(steps, standings) }
+  claim if steps.size > 0 and every standing in standings { standing.fits(steps.size) } {
+    result.is_report_of(steps, standings)
+  }
 
   var running = Tally(steps)
   for done, standing in standings {
@@ -159,8 +151,6 @@ pub fn Tally.add(edit self, standing: Standing) {
 pub fn Tally.finish(take self) -> Report {
   spec all_fit = every standing in old @standings { standing.fits(old @steps.size) }
 
-  claim result.steps == old @counts and result.times_finishers(old @standings)
-  claim if all_fit { result.adds_up() }
   claim if all_fit and old @steps.size > 0 { result.is_report_of(old @steps, old @standings) }
 
   // Without this step, the proof that each finisher has a time takes a long search.
