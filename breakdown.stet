@@ -1,7 +1,39 @@
 // Reports on each group of keys that share a label, such as a period's beginning or a segment.
 
+import ./funnel { PeriodReport, SegmentReport }
 import ./progress { Standing }
 import ./report { Report }
+
+// One part of a breakdown, which has a label and a report.
+pub trait Part: Owned {
+  type Label: Key + Copy + Owned + Ordered
+
+  of(take label: Self.Label, take report: Report) -> Self
+  spec label(self) -> Self.Label
+  spec counted(self) -> Report
+}
+
+PeriodReport is Part {
+  Label = Moment
+
+  fn of(take beginning: Moment, take report: Report) -> PeriodReport {
+    PeriodReport { beginning, report }
+  }
+
+  spec fn label(self) -> Moment { @beginning }
+  spec fn counted(self) -> Report { @report }
+}
+
+SegmentReport is Part {
+  Label = Text
+
+  fn of(take segment: Text, take report: Report) -> SegmentReport {
+    SegmentReport { segment, report }
+  }
+
+  spec fn label(self) -> Text { @segment }
+  spec fn counted(self) -> Report { @report }
+}
 
 // A key, as the claims see it.
 pub data Labeled<Label: Key + Copy + Owned> { label: Label, standing: Standing }
@@ -26,21 +58,18 @@ pub spec fn are_groups_of<Label: Key + Copy + Owned>(
 }
 
 // Whether the parts are in order, each key is in exactly one, and each is the report on its keys.
-pub spec fn is_breakdown_of<Label: Key + Copy + Owned + Ordered>(
-  parts: [(Label, Report)],
-  steps: [Text],
-  keys: [Labeled<Label>],
-) -> Bool {
+pub spec fn is_breakdown_of<P: Part>(parts: [P], steps: [Text], keys: [Labeled<P.Label>]) -> Bool {
   opaque
 
   (every i, part in parts {
-    every earlier in 0..i { parts[earlier].0 < part.0 }
+    every earlier in 0..i { parts[earlier].label() < part.label() }
   })
     and (every key in keys {
-      any part in parts { part.0 == key.label }
+      any part in parts { part.label() == key.label }
     })
     and every part in parts {
-      group_of(keys, part.0).size > 0 and part.1.is_report_of(steps, group_of(keys, part.0))
+      group_of(keys, part.label()).size > 0
+        and part.counted().is_report_of(steps, group_of(keys, part.label()))
     }
 }
 
@@ -56,11 +85,11 @@ pub spec fn can_tally<Label: Key + Copy + Owned>(
 }
 
 // A report on each group, in the order of their labels.
-pub fn tally_each<Label: Key + Copy + Owned + Ordered>(
+pub fn tally_each<P: Part>(
   steps: [Text],
-  take groups: Map<Label, List<Standing>>,
-  keys: ProofOnly<List<Labeled<Label>>>,
-) -> List<(Label, Report)> {
+  take groups: Map<P.Label, List<Standing>>,
+  keys: ProofOnly<List<Labeled<P.Label>>>,
+) -> List<P> {
   spec is_sound = can_tally(steps, old groups, keys)
 
   claim if is_sound { is_breakdown_of(result, steps, keys) }
@@ -68,7 +97,7 @@ pub fn tally_each<Label: Key + Copy + Owned + Ordered>(
   var sorted = groups.into_list()
   sorted.sort_with((a, b) => a.0 < b.0)
 
-  var parts = List<(Label, Report)>()
+  var parts = List<P>()
   spec all = sorted
   prove every i, group in all {
     every earlier in 0..i { all[earlier].0 < group.0 }
@@ -82,9 +111,9 @@ pub fn tally_each<Label: Key + Copy + Owned + Ordered>(
 
   for done, (label, standings) in take sorted {
     invariant parts.size == done
-    invariant every i, part in parts { part.0 == all[i].0 }
+    invariant every i, part in parts { part.label() == all[i].0 }
 
-    parts.push((label, report.tally(steps, standings)))
+    parts.push(P.of(label, report.tally(steps, standings)))
   }
 
   parts
@@ -110,36 +139,34 @@ pub proof fn one_more_key<Label: Key + Copy + Owned>(
 }
 
 // Every key has reached the first step, so a part that has a key counts somebody there.
-pub proof fn parts_keep_rules<Label: Key + Copy + Owned + Ordered>(
-  parts: [(Label, Report)],
-  steps: [Text],
-  keys: [Labeled<Label>],
-) {
+pub proof fn parts_keep_rules<P: Part>(parts: [P], steps: [Text], keys: [Labeled<P.Label>]) {
   require is_breakdown_of(parts, steps, keys)
   require every key in keys { key.standing.fits(steps.size) }
 
-  claim every part in parts { part.1.can_be_part(steps) } by {
-    report.counts_somebody(part.1, steps, group_of(keys, part.0))
+  claim every part in parts { part.counted().can_be_part(steps) } by {
+    report.counts_somebody(part.counted(), steps, group_of(keys, part.label()))
   }
 }
 
 // A breakdown's parts add up to the report on all of its keys.
-pub proof fn parts_add_up<Label: Key + Copy + Owned + Ordered>(
-  parts: [(Label, Report)],
+pub proof fn parts_add_up<P: Part>(
+  parts: [P],
   steps: [Text],
-  keys: [Labeled<Label>],
+  keys: [Labeled<P.Label>],
   whole: Report,
 ) {
   require is_breakdown_of(parts, steps, keys)
   require whole.is_report_of(steps, keys.map(key => key.standing))
 
-  claim whole.is_total_of(parts.map(part => part.1))
+  claim whole.is_total_of(parts.map(part => part.counted()))
 
-  spec reports = parts.map(part => part.1)
-  prove every part in parts { part.1.is_report_of(steps, group_of(keys, part.0)) }
+  spec reports = parts.map(part => part.counted())
+  prove every part in parts {
+    part.counted().is_report_of(steps, group_of(keys, part.label()))
+  }
 
   // This is why they add up: no key is counted twice, or left out.
-  prove every key in keys { parts.count(part => part.0 == key.label) == 1 }
+  prove every key in keys { parts.count(part => part.label() == key.label) == 1 }
 
   prove every step, total in whole.steps {
     total.reached == reports.sum(part => part.steps.get(step)?.reached else 0)
@@ -195,22 +222,24 @@ pub proof fn parts_add_up<Label: Key + Copy + Owned + Ordered>(
 }
 
 // If each part's `figure` counts its keys that pass a test, they add up to all the keys that do.
-proof fn counts_add_up<Label: Key + Copy + Owned>(
-  parts: [(Label, Report)],
-  keys: [Labeled<Label>],
+proof fn counts_add_up<P: Part>(
+  parts: [P],
+  keys: [Labeled<P.Label>],
   figure: fn(Report) -> Int,
   passes: fn(Standing) -> Bool,
 ) {
-  require every key in keys { parts.count(part => part.0 == key.label) == 1 }
-  require every part in parts { figure(part.1) == group_of(keys, part.0).count(passes) }
+  require every key in keys { parts.count(part => part.label() == key.label) == 1 }
+  require every part in parts {
+    figure(part.counted()) == group_of(keys, part.label()).count(passes)
+  }
 
-  claim parts.map(part => part.1).sum(figure) == keys.map(key => key.standing).count(passes)
+  claim parts.map(part => part.counted()).sum(figure) == keys.map(key => key.standing).count(passes)
 
   sum_by_rows_or_columns(
     parts,
     keys,
-    (part, key) => Int(part.0 == key.label and passes(key.standing)),
-    part => figure(part.1),
+    (part, key) => Int(part.label() == key.label and passes(key.standing)),
+    part => figure(part.counted()),
     key => Int(passes(key.standing)),
   )
 }

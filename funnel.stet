@@ -217,12 +217,12 @@ pub fn Funnel.by_period(
   spec keys = members.by_period(@selected(now, selection), length, origin)
 
   claim fails == ((@latest is some(latest) and now < latest) or length <= 0s)
-  claim if succeeds { is_breakdown_of(pairs_of(result), @plan.steps, keys) }
+  claim if succeeds { is_breakdown_of(result, @plan.steps, keys) }
 
   claim if succeeds {
     every part in result { part.report.can_be_part(@plan.steps) }
   } by {
-    breakdown.parts_keep_rules(pairs_of(result), @plan.steps, keys)
+    breakdown.parts_keep_rules(result, @plan.steps, keys)
   }
 
   claim if succeeds {
@@ -250,7 +250,7 @@ pub fn Funnel.by_period(
     @report(now, selection).is_total_of(result.map(part => part.report))
   } by {
     if @report(now, selection) returns whole {
-      breakdown.parts_add_up(pairs_of(result), @plan.steps, keys, whole)
+      breakdown.parts_add_up(result, @plan.steps, keys, whole)
     }
   }
 
@@ -258,7 +258,7 @@ pub fn Funnel.by_period(
   positive = periods.Length.of(length) else fail InvalidPeriod { length }
 
   groups = @grouped(now, selection, entry => periods.beginning_of(entry.at, positive, origin))
-  tally_periods(@plan.steps, groups, proof_only(keys))
+  breakdown.tally_each(@plan.steps, groups, proof_only(keys))
 }
 
 // A report for each listed period in which a selected key entered, oldest first. Each runs from one
@@ -274,18 +274,18 @@ pub fn Funnel.by_beginnings(
 
   claim fails
     == ((@latest is some(latest) and now < latest) or not periods.are_beginnings(beginnings))
-  claim if succeeds { is_breakdown_of(pairs_of(result), @plan.steps, keys) }
+  claim if succeeds { is_breakdown_of(result, @plan.steps, keys) }
 
   claim if succeeds {
-    members.are_period_reports(pairs_of(result), @plan.steps, @selected(now, selection), beginnings)
+    members.are_period_reports(result, @plan.steps, @selected(now, selection), beginnings)
   } by {
-    members.labels_are_periods(pairs_of(result), @plan.steps, @selected(now, selection), beginnings)
+    members.labels_are_periods(result, @plan.steps, @selected(now, selection), beginnings)
   }
 
   claim if succeeds {
     every part in result { part.report.can_be_part(@plan.steps) }
   } by {
-    breakdown.parts_keep_rules(pairs_of(result), @plan.steps, keys)
+    breakdown.parts_keep_rules(result, @plan.steps, keys)
   }
 
   claim if succeeds {
@@ -314,7 +314,7 @@ pub fn Funnel.by_beginnings(
     @report(now, selection).is_total_of(result.map(part => part.report))
   } by {
     if @report(now, selection) returns whole {
-      breakdown.parts_add_up(pairs_of(result), @plan.steps, keys, whole)
+      breakdown.parts_add_up(result, @plan.steps, keys, whole)
     }
   }
 
@@ -322,7 +322,7 @@ pub fn Funnel.by_beginnings(
   periods.check_beginnings(beginnings)
 
   groups = @grouped(now, selection, entry => periods.beginning_among(entry.at, beginnings))
-  tally_periods(@plan.steps, groups, proof_only(keys))
+  breakdown.tally_each(@plan.steps, groups, proof_only(keys))
 }
 
 // A report for each segment that has a selected key, in byte order.
@@ -334,12 +334,12 @@ pub fn Funnel.by_segment(
   spec keys = members.by_segment(@selected(now, selection))
 
   claim fails == (@latest is some(latest) and now < latest)
-  claim if succeeds { is_breakdown_of(segment_pairs_of(result), @plan.steps, keys) }
+  claim if succeeds { is_breakdown_of(result, @plan.steps, keys) }
 
   claim if succeeds {
     every part in result { part.report.can_be_part(@plan.steps) }
   } by {
-    breakdown.parts_keep_rules(segment_pairs_of(result), @plan.steps, keys)
+    breakdown.parts_keep_rules(result, @plan.steps, keys)
   }
 
   claim if succeeds {
@@ -363,7 +363,7 @@ pub fn Funnel.by_segment(
     @report(now, selection).is_total_of(result.map(part => part.report))
   } by {
     if @report(now, selection) returns whole {
-      breakdown.parts_add_up(segment_pairs_of(result), @plan.steps, keys, whole)
+      breakdown.parts_add_up(result, @plan.steps, keys, whole)
     }
   }
 
@@ -375,16 +375,7 @@ pub fn Funnel.by_segment(
   groups = @entries.name_segments(numbered)
   proof members.naming_keeps_groups(@entries, @selected(now, selection), before, groups)
 
-  reports = breakdown.tally_each(@plan.steps, groups, proof_only(keys))
-  spec all = reports
-  var parts = List<SegmentReport>()
-  for done, (segment, counted) in take reports {
-    invariant identical(parts.map(part => (part.segment, part.report)), all[..done])
-
-    parts.push(SegmentReport { segment, report: counted })
-  }
-
-  parts
+  breakdown.tally_each(@plan.steps, groups, proof_only(keys))
 }
 
 // The selected keys as they stand at `now`, in the order that their entries were recorded. It can
@@ -474,25 +465,6 @@ fn Funnel.grouped<K: Key + Copy + Owned, Label: Key + Copy + Owned>(
   groups
 }
 
-// A report on each period's group, oldest first.
-fn tally_periods(
-  steps: [Text],
-  take groups: Map<Moment, List<Standing>>,
-  keys: ProofOnly<List<Labeled<Moment>>>,
-) -> List<PeriodReport> {
-  claim if breakdown.can_tally(steps, old groups, keys) {
-    is_breakdown_of(pairs_of(result), steps, keys)
-  }
-
-  reports = breakdown.tally_each(steps, groups, keys)
-  var parts = List<PeriodReport>()
-  for (beginning, counted) in take reports {
-    parts.push(PeriodReport { beginning, report: counted })
-  }
-
-  parts
-}
-
 // The events aren't kept, so the funnel can't fit one into the past, or say how things stood then.
 fn Funnel.check_order(self, at: Moment) fails OutOfOrder {
   if @latest is some(latest) and at < latest { fail OutOfOrder { at, latest } }
@@ -542,14 +514,6 @@ spec fn Funnel.selected_before(self, end: Int, now: Moment, selection: Selection
       standing: @participants.value_at(position).standing(@plan, now),
     },
   ]
-}
-
-spec fn pairs_of(parts: [PeriodReport]) -> [(Moment, Report)] {
-  parts.map(part => (part.beginning, part.report))
-}
-
-spec fn segment_pairs_of(parts: [SegmentReport]) -> [(Text, Report)] {
-  parts.map(part => (part.segment, part.report))
 }
 
 // Whether `listed` has each of `keys`, in order, and no other.

@@ -5,9 +5,9 @@
 
 import ./breakdown { Labeled, are_groups_of, group_of, is_breakdown_of }
 import ./entries { Entries, Entry }
+import ./funnel { PeriodReport }
 import ./periods
 import ./progress { Standing }
-import ./report { Report }
 
 // A key as a question sees it. `position` is its place in the order of entry.
 pub data Member { position: Int, entry: Entry, segment: Text, standing: Standing }
@@ -43,7 +43,7 @@ pub spec fn by_segment(members: [Member]) -> [Labeled<Text>] {
 
 // Whether each part is a listed period's, and is the report on just the members that entered in it.
 pub spec fn are_period_reports(
-  parts: [(Moment, Report)],
+  parts: [PeriodReport],
   steps: [Text],
   members: [Member],
   beginnings: [Moment],
@@ -51,8 +51,8 @@ pub spec fn are_period_reports(
   opaque
 
   every part in parts {
-    periods.is_beginning(part.0, beginnings)
-      and part.1.is_report_of(steps, entered_in(members, part.0, beginnings))
+    periods.is_beginning(part.beginning, beginnings)
+      and part.report.is_report_of(steps, entered_in(members, part.beginning, beginnings))
   }
 }
 
@@ -64,7 +64,7 @@ spec fn entered_in(members: [Member], beginning: Moment, beginnings: [Moment]) -
 
 // Listed periods don't overlap, so the keys that are labeled with one are all that entered in it.
 pub proof fn labels_are_periods(
-  parts: [(Moment, Report)],
+  parts: [PeriodReport],
   steps: [Text],
   members: [Member],
   beginnings: [Moment],
@@ -74,11 +74,11 @@ pub proof fn labels_are_periods(
 
   claim are_period_reports(parts, steps, members, beginnings)
 
-  prove every part in parts { periods.is_beginning(part.0, beginnings) }
+  prove every part in parts { periods.is_beginning(part.beginning, beginnings) }
   prove every part in parts {
-    part.1.is_report_of(steps, entered_in(members, part.0, beginnings))
+    part.report.is_report_of(steps, entered_in(members, part.beginning, beginnings))
   } by {
-    same_period(members, part.0, beginnings)
+    same_period(members, part.beginning, beginnings)
   }
 }
 
