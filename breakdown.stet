@@ -1,5 +1,6 @@
 // Reports on each group of keys that share a label, such as a period's beginning or a segment.
 
+import ./figures { Figure }
 import ./funnel { PeriodReport, SegmentReport }
 import ./progress { Standing }
 import ./report { Report }
@@ -160,7 +161,6 @@ pub proof fn parts_add_up<P: Part>(
 
   claim whole.is_total_of(parts.map(part => part.counted()))
 
-  spec reports = parts.map(part => part.counted())
   prove every part in parts {
     part.counted().is_report_of(steps, group_of(keys, part.label()))
   }
@@ -168,78 +168,49 @@ pub proof fn parts_add_up<P: Part>(
   // This is why they add up: no key is counted twice, or left out.
   prove every key in keys { parts.count(part => part.label() == key.label) == 1 }
 
-  prove every step, total in whole.steps {
-    total.reached == reports.sum(part => part.steps.get(step)?.reached else 0)
+  prove every figure: Figure {
+    if figure.fits(steps.size) {
+      figure.value_in(whole) == parts.map(part => part.counted()).sum(part => figure.value_in(part))
+    }
   } by {
-    counts_add_up(
-      parts,
-      keys,
-      part => part.steps.get(step)?.reached else 0,
-      key => key.reached > step,
-    )
+    figure_adds_up(figure, parts, steps, keys, whole)
   }
 
-  prove every step, total in whole.steps {
-    total.pending == reports.sum(part => part.steps.get(step)?.pending else 0)
-  } by {
-    counts_add_up(
-      parts,
-      keys,
-      part => part.steps.get(step)?.pending else 0,
-      key => key.reached == step + 1 and key.state is :pending(_),
-    )
-  }
-
-  prove every step, total in whole.steps {
-    total.expired == reports.sum(part => part.steps.get(step)?.expired else 0)
-  } by {
-    counts_add_up(
-      parts,
-      keys,
-      part => part.steps.get(step)?.expired else 0,
-      key => key.reached == step + 1 and key.state is :expired,
-    )
-  }
-
-  prove every step, total in whole.steps {
-    total.canceled == reports.sum(part => part.steps.get(step)?.canceled else 0)
-  } by {
-    counts_add_up(
-      parts,
-      keys,
-      part => part.steps.get(step)?.canceled else 0,
-      key => key.reached == step + 1 and key.state is :canceled,
-    )
-  }
-
-  prove every took: Duration {
-    whole.finishers_in(took) == reports.sum(part => part.finishers_in(took))
-  } by {
-    report.counts_finishers(whole, steps, keys.map(key => key.standing), took)
-
-    counts_add_up(parts, keys, part => part.finishers_in(took), key => key.state == :finished(took))
-  }
+  figures.spell_out(
+    whole,
+    figure => figure.value_in(whole)
+      == parts.map(part => part.counted()).sum(part => figure.value_in(part)),
+  )
 }
 
-// If each part's `figure` counts its keys that pass a test, they add up to all the keys that do.
-proof fn counts_add_up<P: Part>(
+proof fn figure_adds_up<P: Part>(
+  figure: Figure,
   parts: [P],
+  steps: [Text],
   keys: [Labeled<P.Label>],
-  figure: fn(Report) -> Int,
-  passes: fn(Standing) -> Bool,
+  whole: Report,
 ) {
+  require figure.fits(steps.size) and whole.is_report_of(steps, keys.map(key => key.standing))
   require every key in keys { parts.count(part => part.label() == key.label) == 1 }
   require every part in parts {
-    figure(part.counted()) == group_of(keys, part.label()).count(passes)
+    part.counted().is_report_of(steps, group_of(keys, part.label()))
   }
 
-  claim parts.map(part => part.counted()).sum(figure) == keys.map(key => key.standing).count(passes)
+  claim figure.value_in(whole)
+    == parts.map(part => part.counted()).sum(part => figure.value_in(part))
+
+  figures.counts_its_keys(figure, whole, steps, keys.map(key => key.standing))
+  prove every part in parts {
+    figure.value_in(part.counted()) == group_of(keys, part.label()).count(key => figure.counts(key))
+  } by {
+    figures.counts_its_keys(figure, part.counted(), steps, group_of(keys, part.label()))
+  }
 
   sum_by_rows_or_columns(
     parts,
     keys,
-    (part, key) => Int(part.label() == key.label and passes(key.standing)),
-    part => figure(part.counted()),
-    key => Int(passes(key.standing)),
+    (part, key) => Int(part.label() == key.label and figure.counts(key.standing)),
+    part => figure.value_in(part.counted()),
+    key => Int(figure.counts(key.standing)),
   )
 }

@@ -2,6 +2,7 @@
 // keys, since it can't name the funnel's own. Only claims use this.
 
 import ./breakdown { Labeled, group_of }
+import ./figures
 import ./funnel { ListedKey }
 import ./progress { Standing }
 import ./report { Report }
@@ -107,7 +108,7 @@ pub proof fn counts_its_group<K: Key + Copy + Owned, Label: Key + Copy + Owned>(
     counted.finishers_in(took)
       == listed.count(key => is_in(key) and key.standing.state == :finished(took))
   } by {
-    report.counts_finishers(counted, steps, group_of(keys, label), took)
+    figures.counts_its_keys(:finishers(took), counted, steps, group_of(keys, label))
     same_count(keys, label, listed, is_in, key => key.state == :finished(took))
   }
 }

@@ -204,25 +204,3 @@ pub proof fn counts_somebody(counted: Report, steps: [Text], standings: [Standin
 
   claim counted.can_be_part(steps)
 }
-
-pub proof fn counts_finishers(
-  counted: Report,
-  steps: [Text],
-  standings: [Standing],
-  took: Duration,
-) {
-  require counted.is_report_of(steps, standings)
-
-  claim counted.finishers_in(took) == standings.count(key => key.state == :finished(took))
-
-  counts_durations(standings, took)
-}
-
-proof fn counts_durations(standings: [Standing], took: Duration) {
-  spec durations =
-    standings.filter_map(key => if key.state is :finished(time) { time } else { none })
-
-  claim durations.count_of(took) == standings.count(key => key.state == :finished(took))
-
-  if standings.size > 0 { counts_durations(standings[..standings.size - 1], took) }
-}
