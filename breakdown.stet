@@ -1,8 +1,8 @@
 // Reports on each group of keys that share a label, such as a period's beginning or a segment.
 
-import ./figures { Figure }
-import ./funnel { PeriodReport, SegmentReport }
+import ./funnel { ListedKey, PeriodReport, SegmentReport }
 import ./progress { Standing }
+import ./figures { Figure }
 import ./report { Report }
 
 // One part of a breakdown, which has a label and a report.
@@ -36,64 +36,122 @@ SegmentReport is Part {
   spec fn counted(self) -> Report { @report }
 }
 
-// A key, as the claims see it.
-pub data Labeled<Label: Key + Copy + Owned> { label: Label, standing: Standing }
-
-// The standings of those `keys` that have this label.
-pub spec fn group_of<Label: Key + Copy + Owned>(
-  keys: [Labeled<Label>],
-  label: Label,
-) -> [Standing] {
-  keys.filter(key => key.label == label).map(key => key.standing)
-}
-
-// Whether `groups` has the standings of each label's keys, and no label that has none.
-pub spec fn are_groups_of<Label: Key + Copy + Owned>(
-  groups: Map<Label, List<Standing>>,
-  keys: [Labeled<Label>],
+// All that's proved about any breakdown of `keys`, where `is_in` says whether a key belongs in the
+// part with some label. A user's proof has to see into this, so it isn't opaque.
+pub spec fn is_breakdown_of<P: Part, K: Key + Copy + Owned>(
+  parts: [P],
+  steps: [Text],
+  keys: [ListedKey<K>],
+  is_in: fn(ListedKey<K>, P.Label) -> Bool,
 ) -> Bool {
-  opaque
-
-  (every key in keys { groups.has(key.label) })
-    and every label, group in groups { group.size > 0 and group == group_of(keys, label) }
-}
-
-// Whether the parts are in order, each key is in exactly one, and each is the report on its keys.
-pub spec fn is_breakdown_of<P: Part>(parts: [P], steps: [Text], keys: [Labeled<P.Label>]) -> Bool {
-  opaque
-
-  (every i, part in parts {
-    every earlier in 0..i { parts[earlier].label() < part.label() }
-  })
+  are_in_order(parts)
     and (every key in keys {
-      any part in parts { part.label() == key.label }
+      any part in parts { is_in(key, part.label()) }
     })
-    and every part in parts {
-      group_of(keys, part.label()).size > 0
-        and part.counted().is_report_of(steps, group_of(keys, part.label()))
+    and (every part in parts { part.counted().can_be_part(steps) })
+    and (every part in parts {
+      counts_exactly(part.counted(), keys, key => is_in(key, part.label()))
+    })
+    // So no key is in two parts.
+    and every whole: Report {
+      if whole.is_report_of(steps, standings_of(keys)) {
+        whole.is_total_of(parts.map(part => part.counted()))
+      }
     }
 }
 
-// Whether `groups` are those of `keys`, whose standings all fit the steps.
-pub spec fn can_tally<Label: Key + Copy + Owned>(
-  steps: [Text],
-  groups: Map<Label, List<Standing>>,
-  keys: [Labeled<Label>],
+spec fn are_in_order<P: Part>(parts: [P]) -> Bool {
+  every i, part in parts {
+    every earlier in 0..i { parts[earlier].label() < part.label() }
+  }
+}
+
+// Whether the report's counts and finish times are those of just the keys that are in it.
+spec fn counts_exactly<K: Key + Copy + Owned>(
+  counted: Report,
+  keys: [ListedKey<K>],
+  is_in: fn(ListedKey<K>) -> Bool,
 ) -> Bool {
-  steps.size > 0
-    and are_groups_of(groups, keys)
-    and every key in keys { key.standing.fits(steps.size) }
+  counted.steps.first() is some(first)
+    and first.reached == keys.count(is_in)
+    and (every step, count in counted.steps {
+      count.reached == keys.count(key => is_in(key) and key.standing.reached > step)
+        and count.pending == keys.count(
+          key => is_in(key)
+            and key.standing.reached == step + 1
+            and key.standing.state is :pending(_)
+        )
+        and count.expired == keys.count(
+          key => is_in(key) and key.standing.reached == step + 1 and key.standing.state is :expired
+        )
+        and count.canceled == keys.count(
+          key => is_in(key) and key.standing.reached == step + 1 and key.standing.state is :canceled
+        )
+    })
+    and every took: Duration {
+      counted.finishers_in(took)
+        == keys.count(key => is_in(key) and key.standing.state == :finished(took))
+    }
+}
+
+pub spec fn standings_of<K: Key + Copy + Owned>(keys: [ListedKey<K>]) -> [Standing] {
+  keys.map(key => key.standing)
+}
+
+// The standings of those `keys` that are in a group.
+pub spec fn group_of<K: Key + Copy + Owned>(
+  keys: [ListedKey<K>],
+  is_in: fn(ListedKey<K>) -> Bool,
+) -> [Standing] {
+  keys.filter(is_in).map(key => key.standing)
+}
+
+// Whether each key is in just one group, and each group has its keys' standings and isn't empty.
+pub spec fn are_groups_of<Label: Key + Copy + Owned, K: Key + Copy + Owned>(
+  groups: Map<Label, List<Standing>>,
+  keys: [ListedKey<K>],
+  is_in: fn(ListedKey<K>, Label) -> Bool,
+) -> Bool {
+  opaque
+
+  (every key in keys {
+    any label, _ in groups { is_in(key, label) }
+  })
+    and (every key in keys {
+      every a, _ in groups {
+        every b, _ in groups {
+          if is_in(key, a) and is_in(key, b) { a == b }
+        }
+      }
+    })
+    and every label, group in groups {
+      group.size > 0 and group == group_of(keys, key => is_in(key, label))
+    }
+}
+
+// Whether there's a part for each group, in order, with the report on it.
+spec fn are_reports_on<P: Part>(
+  parts: [P],
+  steps: [Text],
+  groups: Map<P.Label, List<Standing>>,
+) -> Bool {
+  opaque
+
+  are_in_order(parts)
+    and (every label, _ in groups {
+      any part in parts { part.label() == label }
+    })
+    and every part in parts {
+      groups.get(part.label()) is some(group)
+        and if steps.size > 0 and every key in group { key.fits(steps.size) } {
+          part.counted().is_report_of(steps, group)
+        }
+    }
 }
 
 // A report on each group, in the order of their labels.
-pub fn tally_each<P: Part>(
-  steps: [Text],
-  take groups: Map<P.Label, List<Standing>>,
-  keys: ProofOnly<List<Labeled<P.Label>>>,
-) -> List<P> {
-  spec is_sound = can_tally(steps, old groups, keys)
-
-  claim if is_sound { is_breakdown_of(result, steps, keys) }
+pub fn tally_each<P: Part>(steps: [Text], take groups: Map<P.Label, List<Standing>>) -> List<P> {
+  claim are_reports_on(result, steps, old groups)
 
   var sorted = groups.into_list()
   sorted.sort_with((a, b) => a.0 < b.0)
@@ -104,10 +162,8 @@ pub fn tally_each<P: Part>(
     every earlier in 0..i { all[earlier].0 < group.0 }
   }
 
-  prove if is_sound {
-    every key in keys {
-      any group in all { group.0 == key.label }
-    }
+  prove every label, _ in old groups {
+    any group in all { group.0 == label }
   }
 
   for done, (label, standings) in take sorted {
@@ -121,96 +177,238 @@ pub fn tally_each<P: Part>(
 }
 
 // One more key joins its own label's group, and no other.
-pub proof fn one_more_key<Label: Key + Copy + Owned>(
+pub proof fn one_more_key<Label: Key + Copy + Owned, K: Key + Copy + Owned>(
   before: Map<Label, List<Standing>>,
   after: Map<Label, List<Standing>>,
-  keys: [Labeled<Label>],
-  label: Label,
-  standing: Standing,
+  keys: [ListedKey<K>],
+  next: ListedKey<K>,
+  label_of: fn(ListedKey<K>) -> Label,
 ) {
-  require are_groups_of(before, keys)
-  require after.get(label) is some(group) and group == (before.get(label) else []) + [standing]
+  spec label = label_of(next)
+
+  require are_groups_of(before, keys, (key, other) => label_of(key) == other)
+  require after.get(label) is some(group) and group == (before.get(label) else []) + [next.standing]
   require every other: Label {
     other == label or identical(after.get(other), before.get(other))
   }
 
-  claim are_groups_of(after, keys + [Labeled { label, standing }])
+  claim are_groups_of(after, keys + [next], (key, other) => label_of(key) == other)
 
-  prove before.has(label) or group_of(keys, label).size == 0
-}
+  unfold are_groups_of(before, keys, (key, other) => label_of(key) == other)
+  prove before.has(label) or group_of(keys, key => label_of(key) == label).size == 0
+  prove every other: Label {
+    group_of(keys + [next], key => label_of(key) == other)
+      == group_of(keys, key => label_of(key) == other)
+        + if other == label { [next.standing] } else { [] }
+  }
 
-// Every key has reached the first step, so a part that has a key counts somebody there.
-pub proof fn parts_keep_rules<P: Part>(parts: [P], steps: [Text], keys: [Labeled<P.Label>]) {
-  require is_breakdown_of(parts, steps, keys)
-  require every key in keys { key.standing.fits(steps.size) }
-
-  claim every part in parts { part.counted().can_be_part(steps) } by {
-    report.counts_somebody(part.counted(), steps, group_of(keys, part.label()))
+  prove every key in keys + [next] { after.has(label_of(key)) }
+  prove every other, group in after {
+    group.size > 0 and group == group_of(keys + [next], key => label_of(key) == other)
   }
 }
 
-// A breakdown's parts add up to the report on all of its keys.
-pub proof fn parts_add_up<P: Part>(
+// The reports on the keys' groups are a breakdown of those keys.
+proof fn reports_break_down<P: Part, K: Key + Copy + Owned>(
   parts: [P],
   steps: [Text],
-  keys: [Labeled<P.Label>],
-  whole: Report,
+  groups: Map<P.Label, List<Standing>>,
+  keys: [ListedKey<K>],
+  is_in: fn(ListedKey<K>, P.Label) -> Bool,
 ) {
-  require is_breakdown_of(parts, steps, keys)
-  require whole.is_report_of(steps, keys.map(key => key.standing))
+  about is_breakdown_of(parts, steps, keys, is_in), are_reports_on(parts, steps, groups)
 
-  claim whole.is_total_of(parts.map(part => part.counted()))
+  require steps.size > 0 and every key in keys { key.standing.fits(steps.size) }
+  require are_groups_of(groups, keys, is_in) and are_reports_on(parts, steps, groups)
 
-  prove every part in parts {
-    part.counted().is_report_of(steps, group_of(keys, part.label()))
-  }
+  claim is_breakdown_of(parts, steps, keys, is_in)
 
   // This is why they add up: no key is counted twice, or left out.
-  prove every key in keys { parts.count(part => part.label() == key.label) == 1 }
+  each_has_one_part(parts, steps, groups, keys, is_in)
+
+  each_reports_its_keys(parts, steps, groups, keys, is_in)
+  prove every part in parts { part.counted().can_be_part(steps) } by {
+    group_fits(keys, key => is_in(key, part.label()), steps.size)
+    report.counts_somebody(part.counted(), steps, group_of(keys, key => is_in(key, part.label())))
+  }
+
+  prove every part in parts {
+    counts_exactly(part.counted(), keys, key => is_in(key, part.label()))
+  } by {
+    counts_its_group(part.counted(), steps, keys, key => is_in(key, part.label()))
+  }
+
+  prove every whole: Report {
+    if whole.is_report_of(steps, standings_of(keys)) {
+      whole.is_total_of(parts.map(part => part.counted()))
+    }
+  } by {
+    parts_add_up(parts, steps, keys, is_in, whole)
+  }
+}
+
+proof fn each_reports_its_keys<P: Part, K: Key + Copy + Owned>(
+  parts: [P],
+  steps: [Text],
+  groups: Map<P.Label, List<Standing>>,
+  keys: [ListedKey<K>],
+  is_in: fn(ListedKey<K>, P.Label) -> Bool,
+) {
+  require steps.size > 0 and every key in keys { key.standing.fits(steps.size) }
+  require are_groups_of(groups, keys, is_in) and are_reports_on(parts, steps, groups)
+
+  claim every part in parts {
+    group = group_of(keys, key => is_in(key, part.label()))
+    group.size > 0 and part.counted().is_report_of(steps, group)
+  } by {
+    unfold are_reports_on(parts, steps, groups)
+    unfold are_groups_of(groups, keys, is_in)
+    group_fits(keys, key => is_in(key, part.label()), steps.size)
+    prove groups.get(part.label()) is some(found)
+      and found.size > 0
+      and found == group_of(keys, key => is_in(key, part.label()))
+  }
+}
+
+proof fn group_fits<K: Key + Copy + Owned>(
+  keys: [ListedKey<K>],
+  is_in: fn(ListedKey<K>) -> Bool,
+  step_count: Int,
+) {
+  require every key in keys { key.standing.fits(step_count) }
+
+  claim every standing in group_of(keys, is_in) { standing.fits(step_count) }
+}
+
+proof fn each_has_one_part<P: Part, K: Key + Copy + Owned>(
+  parts: [P],
+  steps: [Text],
+  groups: Map<P.Label, List<Standing>>,
+  keys: [ListedKey<K>],
+  is_in: fn(ListedKey<K>, P.Label) -> Bool,
+) {
+  require are_groups_of(groups, keys, is_in) and are_reports_on(parts, steps, groups)
+
+  claim are_in_order(parts)
+  claim every key in keys {
+    any part in parts { is_in(key, part.label()) }
+  }
+
+  claim every key in keys { parts.count(part => is_in(key, part.label())) == 1 } by {
+    if groups.keys().first_where(label => is_in(key, label)) is some(label) {
+      count_same(parts, part => is_in(key, part.label()), part => part.label() == label)
+      label_occurs_once(parts, label)
+    }
+  }
+}
+
+proof fn label_occurs_once<P: Part>(parts: [P], label: P.Label) {
+  require are_in_order(parts) and any part in parts { part.label() == label }
+
+  claim parts.count(part => part.label() == label) == 1
+}
+
+proof fn counts_its_group<K: Key + Copy + Owned>(
+  counted: Report,
+  steps: [Text],
+  keys: [ListedKey<K>],
+  is_in: fn(ListedKey<K>) -> Bool,
+) {
+  require counted.is_report_of(steps, group_of(keys, is_in))
+  require every key in keys { key.standing.fits(steps.size) }
+
+  claim counts_exactly(counted, keys, is_in)
 
   prove every figure: Figure {
     if figure.fits(steps.size) {
-      figure.value_in(whole) == parts.map(part => part.counted()).sum(part => figure.value_in(part))
+      figure.value_in(counted) == keys.count(key => is_in(key) and figure.counts(key.standing))
     }
   } by {
-    figure_adds_up(figure, parts, steps, keys, whole)
+    figures.counts_its_keys(figure, counted, steps, group_of(keys, is_in))
+    same_count(keys, is_in, key => figure.counts(key))
+  }
+
+  figures.spell_out(
+    counted,
+    figure => figure.value_in(counted)
+      == keys.count(key => is_in(key) and figure.counts(key.standing)),
+  )
+  count_same(keys, key => is_in(key) and key.standing.reached > 0, is_in)
+}
+
+proof fn same_count<K: Key + Copy + Owned>(
+  keys: [ListedKey<K>],
+  is_in: fn(ListedKey<K>) -> Bool,
+  passes: fn(Standing) -> Bool,
+) {
+  claim group_of(keys, is_in).count(passes)
+    == keys.count(key => is_in(key) and passes(key.standing))
+}
+
+proof fn parts_add_up<P: Part, K: Key + Copy + Owned>(
+  parts: [P],
+  steps: [Text],
+  keys: [ListedKey<K>],
+  is_in: fn(ListedKey<K>, P.Label) -> Bool,
+  whole: Report,
+) {
+  spec reports = parts.map(part => part.counted())
+
+  require whole.is_report_of(steps, standings_of(keys))
+  require every key in keys { parts.count(part => is_in(key, part.label())) == 1 }
+  require every part in parts {
+    part.counted().is_report_of(steps, group_of(keys, key => is_in(key, part.label())))
+  }
+
+  claim whole.is_total_of(reports)
+
+  prove every figure: Figure {
+    if figure.fits(steps.size) {
+      figure.value_in(whole) == reports.sum(part => figure.value_in(part))
+    }
+  } by {
+    figures.counts_its_keys(figure, whole, steps, standings_of(keys))
+    prove every part in parts {
+      figure.value_in(part.counted())
+        == group_of(keys, key => is_in(key, part.label())).count(key => figure.counts(key))
+    } by {
+      figures.counts_its_keys(
+        figure,
+        part.counted(),
+        steps,
+        group_of(keys, key => is_in(key, part.label())),
+      )
+    }
+
+    counts_add_up(parts, keys, is_in, part => figure.value_in(part), key => figure.counts(key))
   }
 
   figures.spell_out(
     whole,
-    figure => figure.value_in(whole)
-      == parts.map(part => part.counted()).sum(part => figure.value_in(part)),
+    figure => figure.value_in(whole) == reports.sum(part => figure.value_in(part)),
   )
 }
 
-proof fn figure_adds_up<P: Part>(
-  figure: Figure,
+// If each part's `figure` counts its keys that pass a test, they add up to all the keys that do.
+proof fn counts_add_up<P: Part, K: Key + Copy + Owned>(
   parts: [P],
-  steps: [Text],
-  keys: [Labeled<P.Label>],
-  whole: Report,
+  keys: [ListedKey<K>],
+  is_in: fn(ListedKey<K>, P.Label) -> Bool,
+  figure: fn(Report) -> Int,
+  passes: fn(Standing) -> Bool,
 ) {
-  require figure.fits(steps.size) and whole.is_report_of(steps, keys.map(key => key.standing))
-  require every key in keys { parts.count(part => part.label() == key.label) == 1 }
+  require every key in keys { parts.count(part => is_in(key, part.label())) == 1 }
   require every part in parts {
-    part.counted().is_report_of(steps, group_of(keys, part.label()))
+    figure(part.counted()) == group_of(keys, key => is_in(key, part.label())).count(passes)
   }
 
-  claim figure.value_in(whole)
-    == parts.map(part => part.counted()).sum(part => figure.value_in(part))
-
-  figures.counts_its_keys(figure, whole, steps, keys.map(key => key.standing))
-  prove every part in parts {
-    figure.value_in(part.counted()) == group_of(keys, part.label()).count(key => figure.counts(key))
-  } by {
-    figures.counts_its_keys(figure, part.counted(), steps, group_of(keys, part.label()))
-  }
+  claim parts.map(part => part.counted()).sum(figure) == standings_of(keys).count(passes)
 
   sum_by_rows_or_columns(
     parts,
     keys,
-    (part, key) => Int(part.label() == key.label and figure.counts(key.standing)),
-    part => figure.value_in(part.counted()),
-    key => Int(figure.counts(key.standing)),
+    (part, key) => Int(is_in(key, part.label()) and passes(key.standing)),
+    part => figure(part.counted()),
+    key => Int(passes(key.standing)),
   )
 }

@@ -37,6 +37,9 @@ pub fn Entries.is_selected(self, position: Int, selection: Selection) -> Bool {
   selection.picks(@list[position].at, @segment_at(position))
 }
 
+// The number of a segment that some key entered in.
+pub spec fn Entries.number_of(self, segment: Text) -> Size { @segments.position(segment) else 0 }
+
 // Files each value under its segment's text, in place of its number.
 pub fn Entries.name_segments<V: Owned>(self, take numbered: Map<Size, V>) -> Map<Text, V> {
   claim @are_named(old numbered, result)

@@ -23,7 +23,7 @@ pub spec fn Figure.value_in(self, counted: Report) -> Int {
   }
 }
 
-pub spec fn Figure.counts(self, key: Standing) -> Bool {
+pub inline spec fn Figure.counts(self, key: Standing) -> Bool {
   match self {
     :reached(step) => key.reached > step
     :pending(step) => key.reached == step + 1 and key.state is :pending(_)
@@ -49,9 +49,10 @@ pub proof fn counts_its_keys(
 ) {
   require counted.is_report_of(steps, standings) and figure.fits(steps.size)
 
-  claim figure.value_in(counted) == standings.count(key => figure.counts(key))
-
-  if figure is :finishers(took) { counts_durations(standings, took) }
+  claim figure.value_in(counted) == standings.count(key => figure.counts(key)) by {
+    if figure is :finishers(took) { counts_durations(standings, took) }
+    cases figure
+  }
 }
 
 proof fn counts_durations(standings: [Standing], took: Duration) {

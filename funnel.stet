@@ -7,12 +7,10 @@ pub module
 
 must not panic
 
-import ./breakdown { Labeled, are_groups_of, is_breakdown_of }
-import ./entries { Entries, Entry }
+import ./breakdown { are_groups_of, group_of, is_breakdown_of, standings_of }
+import ./entries { Entries }
 import ./finish_times
 import ./history { Event }
-import ./listing { counts_exactly }
-import ./members { Member, standings_of }
 import ./periods
 import ./plan as plans { Plan }
 import ./progress { Progress, is_true_of }
@@ -214,51 +212,21 @@ pub fn Funnel.by_period(
   origin: Moment,
   selection: Selection = Selection.all(),
 ) -> List<PeriodReport> fails OutOfOrder | InvalidPeriod {
-  spec keys = members.by_period(@selected(now, selection), length, origin)
-
   claim fails == ((@latest is some(latest) and now < latest) or length <= 0s)
-  claim if succeeds { is_breakdown_of(result, @plan.steps, keys) }
-
-  claim if succeeds {
-    every part in result { part.report.can_be_part(@plan.steps) }
-  } by {
-    breakdown.parts_keep_rules(result, @plan.steps, keys)
-  }
-
-  claim if succeeds {
-    every part in result {
-      counts_exactly(
-        part.report,
-        @list(now, selection),
-        key => length > 0s and periods.beginning_of(key.entered, length, origin) == part.beginning,
-      )
-    }
-  } by {
-    if @list(now, selection) returns listed {
-      listing.counts_its_group(
-        part.report,
-        @plan.steps,
-        keys,
-        part.beginning,
-        listed,
-        key => length > 0s and periods.beginning_of(key.entered, length, origin) == part.beginning,
-      )
-    }
-  }
-
-  claim if succeeds {
-    @report(now, selection).is_total_of(result.map(part => part.report))
-  } by {
-    if @report(now, selection) returns whole {
-      breakdown.parts_add_up(result, @plan.steps, keys, whole)
-    }
+  claim if succeeds and periods.Length.of(length) is some(positive) {
+    is_breakdown_of(
+      result,
+      @plan.steps,
+      @selected(now, selection),
+      (key, beginning) => periods.beginning_of(key.entered, positive, origin) == beginning,
+    )
   }
 
   @check_order(now)
   positive = periods.Length.of(length) else fail InvalidPeriod { length }
 
-  groups = @grouped(now, selection, entry => periods.beginning_of(entry.at, positive, origin))
-  breakdown.tally_each(@plan.steps, groups, proof_only(keys))
+  groups = @grouped(now, selection, (entered, _) => periods.beginning_of(entered, positive, origin))
+  breakdown.tally_each(@plan.steps, groups)
 }
 
 // A report for each listed period in which a selected key entered, oldest first. Each runs from one
@@ -270,59 +238,27 @@ pub fn Funnel.by_beginnings(
   beginnings: [Moment],
   selection: Selection = Selection.all(),
 ) -> List<PeriodReport> fails OutOfOrder | InvalidBeginnings {
-  spec keys = members.by_beginnings(@selected(now, selection), beginnings)
-
   claim fails
     == ((@latest is some(latest) and now < latest) or not periods.are_beginnings(beginnings))
-  claim if succeeds { is_breakdown_of(result, @plan.steps, keys) }
-
   claim if succeeds {
-    members.are_period_reports(result, @plan.steps, @selected(now, selection), beginnings)
-  } by {
-    members.labels_are_periods(result, @plan.steps, @selected(now, selection), beginnings)
+    is_breakdown_of(
+      result,
+      @plan.steps,
+      @selected(now, selection),
+      (key, beginning) => periods.is_in_period(key.entered, beginning, beginnings),
+    )
   }
 
   claim if succeeds {
-    every part in result { part.report.can_be_part(@plan.steps) }
-  } by {
-    breakdown.parts_keep_rules(result, @plan.steps, keys)
-  }
-
-  claim if succeeds {
-    every part in result {
-      counts_exactly(
-        part.report,
-        @list(now, selection),
-        key => periods.is_in_period(key.entered, part.beginning, beginnings),
-      )
-    }
-  } by {
-    if @list(now, selection) returns listed {
-      listing.counts_its_group(
-        part.report,
-        @plan.steps,
-        keys,
-        part.beginning,
-        listed,
-        key => periods.is_in_period(key.entered, part.beginning, beginnings),
-      )
-    }
-  }
-
-  // Nobody goes missing, wherever the list begins.
-  claim if succeeds {
-    @report(now, selection).is_total_of(result.map(part => part.report))
-  } by {
-    if @report(now, selection) returns whole {
-      breakdown.parts_add_up(result, @plan.steps, keys, whole)
-    }
+    every part in result { periods.is_beginning(part.beginning, beginnings) }
   }
 
   @check_order(now)
   periods.check_beginnings(beginnings)
 
-  groups = @grouped(now, selection, entry => periods.beginning_among(entry.at, beginnings))
-  breakdown.tally_each(@plan.steps, groups, proof_only(keys))
+  groups = @grouped(now, selection, (entered, _) => periods.beginning_among(entered, beginnings))
+  proof periods_dont_overlap(groups, @selected(now, selection), beginnings)
+  breakdown.tally_each(@plan.steps, groups)
 }
 
 // A report for each segment that has a selected key, in byte order.
@@ -331,51 +267,18 @@ pub fn Funnel.by_segment(
   now: Moment,
   selection: Selection = Selection.all(),
 ) -> List<SegmentReport> fails OutOfOrder {
-  spec keys = members.by_segment(@selected(now, selection))
-
   claim fails == (@latest is some(latest) and now < latest)
-  claim if succeeds { is_breakdown_of(result, @plan.steps, keys) }
-
   claim if succeeds {
-    every part in result { part.report.can_be_part(@plan.steps) }
-  } by {
-    breakdown.parts_keep_rules(result, @plan.steps, keys)
-  }
-
-  claim if succeeds {
-    every part in result {
-      counts_exactly(part.report, @list(now, selection), key => key.segment == part.segment)
-    }
-  } by {
-    if @list(now, selection) returns listed {
-      listing.counts_its_group(
-        part.report,
-        @plan.steps,
-        keys,
-        part.segment,
-        listed,
-        key => key.segment == part.segment,
-      )
-    }
-  }
-
-  claim if succeeds {
-    @report(now, selection).is_total_of(result.map(part => part.report))
-  } by {
-    if @report(now, selection) returns whole {
-      breakdown.parts_add_up(result, @plan.steps, keys, whole)
-    }
+    is_breakdown_of(
+      result,
+      @plan.steps,
+      @selected(now, selection),
+      (key, segment) => key.segment == segment,
+    )
   }
 
   @check_order(now)
-
-  // Grouping by a segment's number takes the same time however long its text is.
-  numbered = @grouped(now, selection, entry => entry.segment)
-  spec before = numbered
-  groups = @entries.name_segments(numbered)
-  proof members.naming_keeps_groups(@entries, @selected(now, selection), before, groups)
-
-  breakdown.tally_each(@plan.steps, groups, proof_only(keys))
+  breakdown.tally_each(@plan.steps, @grouped_by_segment(now, selection))
 }
 
 // The selected keys as they stand at `now`, in the order that their entries were recorded. It can
@@ -389,16 +292,11 @@ pub fn Funnel.list(
 ) -> List<ListedKey<K>> fails OutOfOrder {
   claim fails == (@latest is some(latest) and now < latest)
   claim if succeeds {
-    @is_list_of(
-      result,
-      @selected(now, selection).filter(member => member.standing.matches(reached, state)),
-    )
+    result == @selected(now, selection).filter(key => key.standing.matches(reached, state))
   }
 
   // Unless it's narrowed, it has just the keys that the selection's report counts.
-  claim if succeeds and reached is none and state is none {
-    @is_list_of(result, @selected(now, selection))
-  }
+  claim if succeeds and reached is none and state is none { result == @selected(now, selection) }
 
   // Each key is there once, and stands as it does when it's asked about alone.
   claim if succeeds {
@@ -411,11 +309,8 @@ pub fn Funnel.list(
   @check_order(now)
   var listed = List<ListedKey<K>>()
   for position in 0..@participants.size {
-    invariant @is_list_of(
-      listed,
-      @selected_before(position, now, selection)
-        .filter(member => member.standing.matches(reached, state)),
-    )
+    invariant listed == @selected_before(position, now, selection)
+      .filter(key => key.standing.matches(reached, state))
 
     if not @entries.is_selected(position, selection) { continue }
 
@@ -433,36 +328,116 @@ pub fn Funnel.list(
   listed
 }
 
-// Shares out the selected keys' standings by a label of their entries, in one pass.
+// Grouping by a segment's number takes the same time however long its text is.
+fn Funnel.grouped_by_segment(self, now: Moment, selection: Selection) -> Map<Text, List<Standing>> {
+  claim are_groups_of(result, @selected(now, selection), (key, segment) => key.segment == segment)
+
+  numbered = @grouped(now, selection, (_, segment) => segment)
+  spec before = numbered
+  groups = @entries.name_segments(numbered)
+  proof naming_keeps_groups(@entries, @selected(now, selection), before, groups)
+  groups
+}
+
+// Shares out the selected keys' standings in one pass, by a label of each one's entry time and
+// segment's number.
 fn Funnel.grouped<K: Key + Copy + Owned, Label: Key + Copy + Owned>(
   self,
   now: Moment,
   selection: Selection,
-  label_of: pure fn(Entry) -> Label,
+  label_of: pure fn(Moment, Size) -> Label,
 ) -> Map<Label, List<Standing>> {
-  claim are_groups_of(result, @selected(now, selection)
-    .map(key => Labeled { label: label_of(key.entry), standing: key.standing }))
+  claim are_groups_of(
+    result,
+    @selected(now, selection),
+    (key, label) => label_of(key.entered, @entries.number_of(key.segment)) == label,
+  )
 
   var groups = Map<Label, List<Standing>>()
-  spec var keys: [Labeled<Label>] = []
   for position in 0..@participants.size {
-    invariant are_groups_of(groups, keys)
-    invariant keys == @selected_before(position, now, selection)
-      .map(key => Labeled { label: label_of(key.entry), standing: key.standing })
+    spec keys = @selected_before(position, now, selection)
+
+    invariant are_groups_of(
+      groups,
+      keys,
+      (key, label) => label_of(key.entered, @entries.number_of(key.segment)) == label,
+    )
 
     if not @entries.is_selected(position, selection) { continue }
 
-    label = label_of(@entries.list[position])
+    entry = @entries.list[position]
+    label = label_of(entry.at, entry.segment)
     standing = @participants.value_at(position).standing(@plan, now)
     spec before = groups
     groups.get_or_insert(label, []).push(standing)
 
     // Without this, the proof takes a long search, which a user's release may repeat.
-    proof breakdown.one_more_key(before, groups, keys, label, standing)
-    spec keys += [Labeled { label, standing }]
+    proof breakdown.one_more_key(
+      before,
+      groups,
+      keys,
+      @listed_at(position, now),
+      key => label_of(key.entered, @entries.number_of(key.segment)),
+    )
   }
 
   groups
+}
+
+// Listed periods don't overlap, so the keys that are labeled with one are all that entered in it.
+proof fn periods_dont_overlap<K: Key + Copy + Owned>(
+  groups: Map<Moment, List<Standing>>,
+  keys: [ListedKey<K>],
+  beginnings: [Moment],
+) {
+  require beginnings.size <= Size.max_items() and periods.are_beginnings(beginnings)
+  require are_groups_of(
+    groups,
+    keys,
+    (key, beginning) => periods.beginning_among(key.entered, beginnings) == beginning,
+  )
+
+  claim every beginning, _ in groups { periods.is_beginning(beginning, beginnings) }
+  claim are_groups_of(
+    groups,
+    keys,
+    (key, beginning) => periods.is_in_period(key.entered, beginning, beginnings),
+  )
+
+  prove every beginning, _ in groups { periods.is_beginning(beginning, beginnings) }
+  prove every beginning, group in groups {
+    group == group_of(keys, key => periods.is_in_period(key.entered, beginning, beginnings))
+  } by {
+    filter_same(
+      keys,
+      key => periods.beginning_among(key.entered, beginnings) == beginning,
+      key => periods.is_in_period(key.entered, beginning, beginnings),
+    )
+  }
+}
+
+// No two segments have the same number, so grouping by number is grouping by text.
+proof fn naming_keeps_groups<K: Key + Copy + Owned>(
+  entries: Entries,
+  keys: [ListedKey<K>],
+  numbered: Map<Size, List<Standing>>,
+  named: Map<Text, List<Standing>>,
+) {
+  require every key in keys { entries.segments.has(key.segment) }
+  require are_groups_of(numbered, keys, (key, number) => entries.number_of(key.segment) == number)
+  require entries.are_named(numbered, named)
+
+  claim are_groups_of(named, keys, (key, segment) => key.segment == segment)
+
+  prove every name, group in named {
+    group.size > 0 and group == group_of(keys, key => key.segment == name)
+  } by {
+    filter_same(
+      keys,
+      key => key.segment == name,
+      key => entries.number_of(key.segment) == entries.number_of(name),
+    )
+  }
 }
 
 // The events aren't kept, so the funnel can't fit one into the past, or say how things stood then.
@@ -476,52 +451,53 @@ spec fn Funnel.events_of(self, key: K) -> [Event] {
 }
 
 // The keys that `selection` picks, as they stand at `now`, in the order that they entered.
-spec fn Funnel.selected(self, now: Moment, selection: Selection) -> [Member] {
+spec fn Funnel.selected(self, now: Moment, selection: Selection) -> [ListedKey<K>] {
   @selected_before(@participants.size, now, selection)
 }
 
-spec fn Funnel.selected_before(self, end: Int, now: Moment, selection: Selection) -> [Member] {
-  claim every member in result {
-    0 <= member.position < min(end, @participants.size)
-      and member.entry == @entries.list[member.position]
-      and member.segment == @entries.segment_at(member.position)
-      and member.standing == @participants.value_at(member.position).standing(@plan, now)
-      and member.standing.fits(@plan.steps.size)
-      and selection.picks(member.entry.at, member.segment)
+spec fn Funnel.selected_before(
+  self,
+  end: Int,
+  now: Moment,
+  selection: Selection,
+) -> [ListedKey<K>] {
+  claim every key in result {
+    @participants.position(key.key) is some(position)
+      and position < end
+      and key == @listed_at(position, now)
+      and key.standing.fits(@plan.steps.size)
+      and selection.picks(key.entered, key.segment)
   }
+
+  claim result.size <= @participants.size and result.size <= max(end, 0)
 
   // With no limits, nobody is left out.
   claim if selection == Selection.all() and 0 <= end <= @participants.size {
-    result.size == end and every i, member in result { member.position == i }
+    result.size == end and every position, key in result { key == @listed_at(position, now) }
   }
 
-  claim every i, member in result {
-    every earlier in 0..i { result[earlier].position < member.position }
+  claim every i, key in result {
+    every earlier in 0..i {
+      @participants.position(result[earlier].key) is some(first)
+        and @participants.position(key.key) is some(second)
+        and first < second
+    }
   }
 
   if not 0 < end <= @participants.size { return [] }
 
-  position = end - 1
-  earlier = @selected_before(position, now, selection)
-  (entry, segment) = (@entries.list[position], @entries.segment_at(position))
-  if not selection.picks(entry.at, segment) { return earlier }
-
-  earlier + [
-    Member {
-      position,
-      entry,
-      segment,
-      standing: @participants.value_at(position).standing(@plan, now),
-    },
-  ]
+  (earlier, key) = (@selected_before(end - 1, now, selection), @listed_at(end - 1, now))
+  if selection.picks(key.entered, key.segment) { earlier + [key] } else { earlier }
 }
 
-// Whether `listed` has each of `keys`, in order, and no other.
-spec fn Funnel.is_list_of(self, listed: [ListedKey<K>], keys: [Member]) -> Bool {
-  listed.size == keys.size and every i, member in keys {
-    listed[i].key == @participants.keys().get(member.position)
-      and listed[i].entered == member.entry.at
-      and listed[i].segment == member.segment
-      and listed[i].standing == member.standing
+// The key at this position in the order of entry.
+spec fn Funnel.listed_at(self, position: Int, now: Moment) -> ListedKey<K> {
+  require 0 <= position < @participants.size
+
+  ListedKey {
+    key: @participants.key_at(position),
+    entered: @entries.list[position].at,
+    segment: @entries.segment_at(position),
+    standing: @participants.value_at(position).standing(@plan, now),
   }
 }

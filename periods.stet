@@ -54,7 +54,8 @@ pub spec fn is_beginning(time: Moment, beginnings: [Moment]) -> Bool {
 }
 
 // Whether `at` is in the period that runs from `beginning` up to the next of `beginnings`, if any.
-pub spec fn is_in_period(at: Moment, beginning: Moment, beginnings: [Moment]) -> Bool {
+// Without `inline`, a user's proof takes a long search to match it with their own wording.
+pub inline spec fn is_in_period(at: Moment, beginning: Moment, beginnings: [Moment]) -> Bool {
   beginning <= at and every other in beginnings { other <= beginning or at < other }
 }
 
