@@ -7,6 +7,8 @@ pub module
 
 must not panic
 
+part grouping, proofs/grouping
+
 import ./breakdown { are_groups_of, group_of, is_breakdown_of, standings_of }
 import ./entries { Entries }
 import ./finish_times
@@ -326,118 +328,6 @@ pub fn Funnel.list(
   }
 
   listed
-}
-
-// Grouping by a segment's number takes the same time however long its text is.
-fn Funnel.grouped_by_segment(self, now: Moment, selection: Selection) -> Map<Text, List<Standing>> {
-  claim are_groups_of(result, @selected(now, selection), (key, segment) => key.segment == segment)
-
-  numbered = @grouped(now, selection, (_, segment) => segment)
-  spec before = numbered
-  groups = @entries.name_segments(numbered)
-  proof naming_keeps_groups(@entries, @selected(now, selection), before, groups)
-  groups
-}
-
-// Shares out the selected keys' standings in one pass, by a label of each one's entry time and
-// segment's number.
-fn Funnel.grouped<K: Key + Copy + Owned, Label: Key + Copy + Owned>(
-  self,
-  now: Moment,
-  selection: Selection,
-  label_of: pure fn(Moment, Size) -> Label,
-) -> Map<Label, List<Standing>> {
-  claim are_groups_of(
-    result,
-    @selected(now, selection),
-    (key, label) => label_of(key.entered, @entries.number_of(key.segment)) == label,
-  )
-
-  var groups = Map<Label, List<Standing>>()
-  for position in 0..@participants.size {
-    spec keys = @selected_before(position, now, selection)
-
-    invariant are_groups_of(
-      groups,
-      keys,
-      (key, label) => label_of(key.entered, @entries.number_of(key.segment)) == label,
-    )
-
-    if not @entries.is_selected(position, selection) { continue }
-
-    entry = @entries.list[position]
-    label = label_of(entry.at, entry.segment)
-    standing = @participants.value_at(position).standing(@plan, now)
-    spec before = groups
-    groups.get_or_insert(label, []).push(standing)
-
-    // Without this, the proof takes a long search, which a user's release may repeat.
-    proof breakdown.one_more_key(
-      before,
-      groups,
-      keys,
-      @listed_at(position, now),
-      key => label_of(key.entered, @entries.number_of(key.segment)),
-    )
-  }
-
-  groups
-}
-
-// Listed periods don't overlap, so the keys that are labeled with one are all that entered in it.
-proof fn periods_dont_overlap<K: Key + Copy + Owned>(
-  groups: Map<Moment, List<Standing>>,
-  keys: [ListedKey<K>],
-  beginnings: [Moment],
-) {
-  require beginnings.size <= Size.max_items() and periods.are_beginnings(beginnings)
-  require are_groups_of(
-    groups,
-    keys,
-    (key, beginning) => periods.beginning_among(key.entered, beginnings) == beginning,
-  )
-
-  claim every beginning, _ in groups { periods.is_beginning(beginning, beginnings) }
-  claim are_groups_of(
-    groups,
-    keys,
-    (key, beginning) => periods.is_in_period(key.entered, beginning, beginnings),
-  )
-
-  prove every beginning, _ in groups { periods.is_beginning(beginning, beginnings) }
-  prove every beginning, group in groups {
-    group == group_of(keys, key => periods.is_in_period(key.entered, beginning, beginnings))
-  } by {
-    filter_same(
-      keys,
-      key => periods.beginning_among(key.entered, beginnings) == beginning,
-      key => periods.is_in_period(key.entered, beginning, beginnings),
-    )
-  }
-}
-
-// No two segments have the same number, so grouping by number is grouping by text.
-proof fn naming_keeps_groups<K: Key + Copy + Owned>(
-  entries: Entries,
-  keys: [ListedKey<K>],
-  numbered: Map<Size, List<Standing>>,
-  named: Map<Text, List<Standing>>,
-) {
-  require every key in keys { entries.segments.has(key.segment) }
-  require are_groups_of(numbered, keys, (key, number) => entries.number_of(key.segment) == number)
-  require entries.are_named(numbered, named)
-
-  claim are_groups_of(named, keys, (key, segment) => key.segment == segment)
-
-  prove every name, group in named {
-    group.size > 0 and group == group_of(keys, key => key.segment == name)
-  } by {
-    filter_same(
-      keys,
-      key => key.segment == name,
-      key => entries.number_of(key.segment) == entries.number_of(name),
-    )
-  }
 }
 
 // The events aren't kept, so the funnel can't fit one into the past, or say how things stood then.

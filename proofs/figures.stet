@@ -1,8 +1,8 @@
 // Each number in a report counts the keys that pass some test. Naming the numbers lets a proof take
 // one step for them all. Only proofs use this.
 
-import ./progress { Standing }
-import ./report { Report }
+import ../progress { Standing }
+import ../report { Report }
 
 // One of a step's four counts, or how many finishers took exactly so long.
 pub spec type Figure =
@@ -23,6 +23,7 @@ pub spec fn Figure.value_in(self, counted: Report) -> Int {
   }
 }
 
+// This is inline so that a proof can match each case with the same test in a claim.
 pub inline spec fn Figure.counts(self, key: Standing) -> Bool {
   match self {
     :reached(step) => key.reached > step
