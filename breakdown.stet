@@ -54,7 +54,7 @@ pub spec fn is_breakdown_of<P: Part, K: Key + Copy + Owned>(
     and (every part in parts {
       counts_exactly(part.counted(), keys, key => is_in(key, part.label()))
     })
-    // So no key is in two parts.
+    // They add up to the report on all the keys, so no key is in two of them.
     and every whole: Report {
       if whole.is_report_of(steps, standings_of(keys)) {
         whole.is_total_of(parts.map(part => part.counted()))
@@ -68,7 +68,9 @@ spec fn are_in_order<P: Part>(parts: [P]) -> Bool {
   }
 }
 
-// Whether the report's counts and finish times are those of just the keys that are in it.
+// Whether the report's counts and finish times are those of just the keys that are in it. This
+// repeats `Report.is_report_of` in the words that a user's claim has, so that their proof can match
+// each count. proofs/breakdown.stet shows that it follows.
 spec fn counts_exactly<K: Key + Copy + Owned>(
   counted: Report,
   keys: [ListedKey<K>],
@@ -151,7 +153,8 @@ spec fn are_reports_on<P: Part>(
     }
 }
 
-// A report on each group, in the order of their labels.
+// A report on each group, in the order of their labels. From this claim and `are_groups_of`,
+// `reports_break_down` gives the caller `is_breakdown_of`.
 pub fn tally_each<P: Part>(steps: [Text], take groups: Map<P.Label, List<Standing>>) -> List<P> {
   claim are_reports_on(result, steps, old groups)
 
