@@ -63,6 +63,8 @@ pub spec fn is_breakdown_of<P: Part, K: Key + Copy + Owned>(
 }
 
 spec fn are_in_order<P: Part>(parts: [P]) -> Bool {
+  opaque
+
   every i, part in parts {
     every earlier in 0..i { parts[earlier].label() < part.label() }
   }

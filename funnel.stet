@@ -342,6 +342,13 @@ spec fn Funnel.events_of(self, key: K) -> [Event] {
 
 // The keys that `selection` picks, as they stand at `now`, in the order that they entered.
 spec fn Funnel.selected(self, now: Moment, selection: Selection) -> [ListedKey<K>] {
+  // Most of a user's proofs need only this claim, and are slowed by the ones below.
+  opaque
+
+  claim every key in result {
+    key.standing.fits(@plan.steps.size) and selection.picks(key.entered, key.segment)
+  }
+
   @selected_before(@participants.size, now, selection)
 }
 

@@ -56,17 +56,17 @@ pub spec fn Report.has_time_for_each_finisher(self) -> Bool {
     and last.reached == if @finish_times is some(times) { times.sorted.size } else { 0 }
 }
 
-// Whether it has these steps, and keeps each rule that can be read from a report alone. This and
-// `can_be_part` are inline, which shortens a user's proof.
-pub inline spec fn Report.keeps_rules(self, steps: [Text]) -> Bool {
+// Whether it has these steps, and keeps each rule that can be read from a report alone.
+pub spec fn Report.keeps_rules(self, steps: [Text]) -> Bool {
   @steps.size == steps.size
     and (every step, count in @steps { count.name == steps[step] })
     and @adds_up()
     and @has_time_for_each_finisher()
 }
 
-// Whether this is the report on exactly `standings`. A user's proof seldom sees into an opaque
-// definition, so `Funnel.report` and `is_breakdown_of` repeat `keeps_rules` for it.
+// Whether this is the report on exactly `standings`. A user's proof only sees into an opaque
+// definition as a last resort, so `Funnel.report` and `is_breakdown_of` repeat `keeps_rules` for
+// it.
 pub spec fn Report.is_report_of(self, steps: [Text], standings: [Standing]) -> Bool {
   opaque
 
@@ -74,7 +74,7 @@ pub spec fn Report.is_report_of(self, steps: [Text], standings: [Standing]) -> B
 }
 
 // Whether it keeps the rules and counts somebody, as each part of a breakdown does.
-pub inline spec fn Report.can_be_part(self, steps: [Text]) -> Bool {
+pub spec fn Report.can_be_part(self, steps: [Text]) -> Bool {
   @keeps_rules(steps) and @steps[0].reached > 0
 }
 

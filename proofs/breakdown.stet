@@ -162,20 +162,7 @@ proof fn parts_add_up<P: Part, K: Key + Copy + Owned>(
       figure.value_in(whole) == reports.sum(part => figure.value_in(part))
     }
   } by {
-    figures.counts_its_keys(figure, whole, steps, standings_of(keys))
-    prove every part in parts {
-      figure.value_in(part.counted())
-        == group_of(keys, key => is_in(key, part.label())).count(key => figure.counts(key))
-    } by {
-      figures.counts_its_keys(
-        figure,
-        part.counted(),
-        steps,
-        group_of(keys, key => is_in(key, part.label())),
-      )
-    }
-
-    counts_add_up(parts, keys, is_in, part => figure.value_in(part), key => figure.counts(key))
+    figure_adds_up(figure, parts, steps, keys, is_in, whole)
   }
 
   figures.spell_out(
@@ -184,26 +171,42 @@ proof fn parts_add_up<P: Part, K: Key + Copy + Owned>(
   )
 }
 
-// If each part's `figure` counts its keys that pass a test, they add up to all the keys that do.
-proof fn counts_add_up<P: Part, K: Key + Copy + Owned>(
+proof fn figure_adds_up<P: Part, K: Key + Copy + Owned>(
+  figure: Figure,
   parts: [P],
+  steps: [Text],
   keys: [ListedKey<K>],
   is_in: fn(ListedKey<K>, P.Label) -> Bool,
-  figure: fn(Report) -> Int,
-  passes: fn(Standing) -> Bool,
+  whole: Report,
 ) {
+  require figure.fits(steps.size) and whole.is_report_of(steps, standings_of(keys))
   require every key in keys { parts.count(part => is_in(key, part.label())) == 1 }
   require every part in parts {
-    figure(part.counted()) == group_of(keys, key => is_in(key, part.label())).count(passes)
+    part.counted().is_report_of(steps, group_of(keys, key => is_in(key, part.label())))
   }
 
-  claim parts.map(part => part.counted()).sum(figure) == standings_of(keys).count(passes)
+  claim figure.value_in(whole)
+    == parts.map(part => part.counted()).sum(part => figure.value_in(part))
+
+  figures.counts_its_keys(figure, whole, steps, standings_of(keys))
+  prove every part in parts {
+    figure.value_in(part.counted())
+      == keys.count(key => is_in(key, part.label()) and figure.counts(key.standing))
+  } by {
+    figures.counts_its_keys(
+      figure,
+      part.counted(),
+      steps,
+      group_of(keys, key => is_in(key, part.label())),
+    )
+    same_count(keys, key => is_in(key, part.label()), key => figure.counts(key))
+  }
 
   sum_by_rows_or_columns(
     parts,
     keys,
-    (part, key) => Int(is_in(key, part.label()) and passes(key.standing)),
-    part => figure(part.counted()),
-    key => Int(passes(key.standing)),
+    (part, key) => Int(is_in(key, part.label()) and figure.counts(key.standing)),
+    part => figure.value_in(part.counted()),
+    key => Int(figure.counts(key.standing)),
   )
 }

@@ -12,8 +12,8 @@ pub spec type Figure =
   | canceled(Int)
   | finishers(Duration)
 
-// A step that the report doesn't have counts nobody.
-pub spec fn Figure.value_in(self, counted: Report) -> Int {
+// This and the next are inline, so that a proof can match each case with the same words in a claim.
+pub inline spec fn Figure.value_in(self, counted: Report) -> Int {
   match self {
     :reached(step) => counted.steps.get(step)?.reached else 0
     :pending(step) => counted.steps.get(step)?.pending else 0
@@ -23,7 +23,6 @@ pub spec fn Figure.value_in(self, counted: Report) -> Int {
   }
 }
 
-// This is inline so that a proof can match each case with the same test in a claim.
 pub inline spec fn Figure.counts(self, key: Standing) -> Bool {
   match self {
     :reached(step) => key.reached > step
