@@ -1,8 +1,10 @@
 # funnel
-A Stet package that counts how far keyed participants get through an ordered series of steps within a deadline. It reports how many reached each step, where they dropped out and how long the finishers took, for all the keys or by when and in which segment they entered, and it lists who stalled. It keeps at most one timestamp per step for each key, and never the events.
+A product team wants to know where orders stall between cart, payment and delivery. This Stet package counts how far participants, such as those orders, get through an ordered series of steps within a deadline. It reports how many reached each step, where they dropped out and how long the finishers took. It keeps only a few timestamps for each participant, and never the events.
 
 ## Counting orders
-Add it to your program with `stet add DIR acme/funnel`, where DIR is this folder and `acme` is any scope that you like.
+Add the package to your program with `stet add DIR acme/funnel`, where DIR is this folder and `acme` is any scope that you like.
+
+Declare the steps, the time allowance and any events that cancel an attempt. Record each event in time order, with a *key* that says whose it is. Then ask for a report whenever you like.
 
 ```stet
 import acme/funnel { Funnel }
@@ -33,56 +35,27 @@ median: 30 hours
 ```
 demo/main.stet is a longer example, with a refund and a second attempt.
 
-## Calls
-| Call | What it does |
-|-|-|
-| `Funnel<K>.new(steps, allowance, cancels)` | Declares a funnel whose keys have the type K. `cancels` may be left out. It fails with `InvalidPlan` if there are no steps, the allowance is negative, or an event is both a step and a cancel. |
-| `record(key, event, at, segment)` | Feeds in one event. `segment` is any text, and may be left out. |
-| `report(now, selection)` | Returns `steps`, with each one's `name`, `reached`, `pending`, `expired`, `canceled` and `lost()`, and `finish_times`, which is none until somebody has finished. |
-| `by_period(now, length, origin, selection)` | Returns a `beginning` and a `report` for each period in which a selected key entered, oldest first. It fails with `InvalidPeriod` if `length` is zero or less. |
-| `by_beginnings(now, beginnings, selection)` | Returns the same for periods that begin at the times in a list, such as months or local days. It fails with `InvalidBeginnings` if the list is `:empty`, or if a time is `:not_later(position)` than the one before it. Positions count from 0. |
-| `by_segment(now, selection)` | Returns a `segment` and a `report` for each segment that has a selected key, in byte order. |
-| `list(now, selection, reached, state)` | Returns each selected `key`, with when it `entered`, its `segment` and its `standing`, in the order that their entries were fed. `reached` narrows it to those that reached exactly so many steps, and `state` to `:finished`, `:pending`, `:expired` or `:canceled`. Either may be left out. |
-| `Selection(from, before, segment)` | Picks the keys that entered at or after `from`, before `before` and in `segment`. Any of them may be left out, and then limits nothing. It fails with `InvalidSelection` if `before` is earlier than `from`. A question with no selection, or with `Selection.all()`, is about every key. |
-| `standing(key, now)` | Returns how many steps one key has `reached`, and its `state`: `:finished(took)`, `:pending(deadline)`, `:expired` or `:canceled`. It's none if the key has never started. |
-| `latest` | The time of the last step or cancel that was taken, whether or not its key has started. It's none before the first. |
-
-Time order is for the whole feed: recording a step or a cancel, and asking any question, fail with `OutOfOrder` if their time is before `latest`. Asking changes nothing, and supposes that you've fed in every event up to `now`. So for a feed that lags behind the clock, ask at `latest`.
-
-`finish_times` has `fastest()`, `median()`, `mean()`, `percentile(percent)`, `slowest()` and the whole `sorted` list. A percentile is always one finisher's time, so the median of an even number is the faster of the middle two.
+- `Funnel<K>.new(steps, allowance, cancels)` declares a funnel whose keys have the type K, and `cancels` may be left out. It fails with `InvalidPlan` if there are no steps, the allowance is negative, or an event is both a step and a cancel.
+- `report(now)` returns `steps` and `finish_times`. Each step has its `name` and how many keys `reached` it. Those that went no further are `pending`, `expired` or `canceled`, and `lost()` adds up the last two.
+- `finish_times` is none until somebody has finished. It has `fastest()`, `median()`, `mean()`, `percentile(percent)`, `slowest()` and the whole `sorted` list. A percentile is the shortest finisher's time within which at least that share finished, so the median of an even number is the faster of the middle two. The mean is rounded down to a microsecond.
+- `standing(key, now)` returns how many steps one key has `reached`, and its `state`, which is `:finished(took)`, `:pending(deadline)`, `:expired` or `:canceled`. It's none if the key has never started.
 
 ## How it counts
-- Each first step begins an attempt, which has the allowance to do the rest in order. The deadline itself is in time. Events at the same time count in the order they were fed.
-- A step's name may be repeated, and one event does one step of an attempt.
-- An event that's neither a step nor a cancel is ignored, even if it's only misspelled. It changes nothing, and is never refused, however early or late it's dated.
-- A cancel ends all of the key's attempts, so it's lost at once. The key keeps the steps that it reached, and may start again.
-- A key that hasn't finished is pending while any attempt has time left. Otherwise it's lost. Either way it's shown at the furthest step that it ever reached.
+- Each first step begins an *attempt*, which has the allowance to do the rest in order. The deadline itself is in time. A step's name may be repeated, and one event does one step of an attempt.
+- A key counts once for each step that any of its attempts reached, so a later start can succeed after an earlier one has expired. It finishes once, and is timed from the latest start that led to that finish.
+- A cancel ends all of the key's attempts. The key keeps the steps that it reached, and may start again.
+- A key that hasn't finished is pending while any attempt has time left, and otherwise it's lost. Either way it's shown at the furthest step that it ever reached. Its deadline is its newest start plus the allowance, or the last Moment if that's sooner.
 - A lost key's reason comes from its furthest attempt, which is the one that did the most steps, and of several such, the one that began last. The key is canceled if a cancel came while that attempt had time, and otherwise it's expired. So an order that's paid, refunded and then left in a new cart is canceled after payment.
-- A key finishes once, and is timed from the latest start that led to that finish.
+- An event that's neither a step nor a cancel is ignored, even if it's only misspelled. It changes nothing, and is never refused, however it's dated.
 
-## Memory and speed
-Every key that has started is remembered, so that it can't count twice. So is each segment that a key entered in, once. A funnel lives in memory, and can't be saved.
+The whole feed has one time order, and events at the same time count in the order they were fed. A funnel's `latest` is the time of the last step or cancel that it took, whether or not that key had started, and is none before the first. A step, a cancel or a question that's dated before `latest` fails with `OutOfOrder`, and changes nothing.
 
-Answers take memory too, so size a machine by the questions that you'll ask. These are a whole program's peaks, with a million Int keys in three steps and ten segments of nine bytes, on the feed that we've found to take the most. Each answer is kept.
-
-| What's asked for | Measured | Limit |
-|-|-|-|
-| A report | 140 MB | 160 MB |
-| Then breakdowns by day, by hour and by segment, in 365, 8,760 and 10 parts | 196 MB | 220 MB |
-| Then a list of all the keys | 278 MB | 310 MB |
-| Or just a breakdown that has a part for every key | 515 MB | 600 MB |
-| Or just a copy of the funnel | 212 MB | 250 MB |
-
-- **A list has its own copy of every key and of that key's segment.** With Int or Text keys, it takes at most 150 bytes for each key, plus 150% of the bytes in the key and its segment. So with segments of 2,000 bytes, a list of a million took 2.3 GB, though reports and breakdowns took no more than above. To list fewer, use a selection, `reached` or `state`.
-- **Copying a funnel copies what it keeps for every key,** so the time and memory grow with their number. One copy of that million took 30 ms and 90 MB. Stet makes a copy wherever you store a funnel and go on using the original, so pass it to a function plainly or with `edit`.
-- Each part of a breakdown is a whole report, with its own copy of the steps' names. More steps, longer keys or a segment for each key take more than the table says, and so do several questions at once.
-
-Feeding those million keys and reporting on them took under half a second. A breakdown took two or three reports' time, even a year's by the hour or by a list of its days, but one with a part for every key takes far longer.
-
-A development build takes up to 20 MB more. With many keys, it may also note that testing a `where` in `Entries.push` is slow. That one is proved, so a plain build or a release never tests it.
+Asking a question never changes the funnel, and supposes that you've fed in every event up to `now`. So for a feed that lags behind the clock, ask at `latest`.
 
 ## Finding a bad day
-This finds the day on which the smallest share of orders paid, tells the app from the web, and lists the orders to chase.
+A key *enters* when it first does the first step. You can give that event a *segment*, which is any text, such as "app" or "web". The key keeps that entry time and segment even when it starts again, and its segment is the empty text if you gave none.
+
+A *selection* picks keys by their entries, and a *breakdown* splits a report into *parts* by them. This example finds the day on which the smallest share of orders paid, tells the app from the web, and lists the orders to chase.
 
 ```stet
 import acme/funnel { Funnel, Report, Selection }
@@ -122,15 +95,15 @@ web: 100% paid
 chase order 4, from the app at 2027-01-05T00:00:00.000Z
 chase order 6, from the app at 2027-01-05T12:00:00.000Z
 ```
-- A key enters when it first does the first step. Its segment is the one given with that event, or the empty text if none was. Neither its entry time nor its segment ever changes, even when it starts again.
-- Segments are compared exactly, and selecting the empty one picks the keys that were given none. A selection whose two times are equal picks nobody.
-- All of a selected key's events count, even those after the selection's or the period's end. So **an old period's counts can still change when a key starts again**, however long ago its allowance ran out.
-- `by_period`'s periods begin at the origin and at every whole number of lengths before or after it. Each includes its beginning and not its end. One that would begin before the first Moment is shown as beginning then.
-- **Those periods have a fixed length, so they don't follow calendar months or clock changes.** For months or local days, use `by_beginnings`, as below.
-- A selection's times and an origin may be any times at all, even before `latest` or after `now`.
+- `Selection(from, before, segment)` picks the keys that entered at or after `from`, before `before` and in exactly that `segment`. Any of them may be left out, and then limits nothing. It fails with `InvalidSelection` if `before` is earlier than `from`, and picks nobody if they're equal. You can pass one to `report` and to each call below. With none, or with `Selection.all()`, a question is about every key.
+- `by_segment(now, selection)` returns a `segment` and a `report` for each segment that has a selected key, in byte order.
+- `by_period(now, length, origin, selection)` returns a `beginning` and a `report` for each period in which a selected key entered, oldest first. Periods begin at the origin and at every whole number of lengths before or after it, and each includes its beginning and not its end. One that would begin before the first Moment, about 18,000 years before 1970, is shown as beginning then. The call fails with `InvalidPeriod` if `length` is zero or less.
+- `list(now, selection, reached, state)` returns each selected `key`, with when it `entered`, its `segment` and its `standing`, in the order that their entries were fed. You can narrow it to those that `reached` exactly so many steps, or to the `state` `:finished`, `:pending`, `:expired` or `:canceled`.
+
+The times that you give for a selection or for periods may be any at all, even before `latest` or after `now`. All of a selected key's events count, even those after the selection's or the period's end. So **an old period's counts can still change when a key starts again**, however long ago its allowance ran out.
 
 ## Months and local days
-The package has no calendar, so you give it the time at which each period begins.
+**The periods of `by_period` have a fixed length, so they don't follow calendar months or clock changes.** The package has no calendar, so for those you give `by_beginnings(now, beginnings, selection)` the time at which each period begins. It returns the same kind of parts.
 
 ```stet
 import acme/funnel { Funnel, Selection }
@@ -166,8 +139,9 @@ fn main() {
 2027-03: 4 carts, 2 paid
 ```
 - Those months are in UTC. For local months or days, get a zone, as by `tzdata.load("Europe/Paris")`, and list its `start_of_day(date)` for each date. If a zone skipped a whole date, two of those are equal, so `dedup()` the list.
-- Each period includes its beginning, and runs up to but not including the next. The last has no end, so give the selection a `before` to end it. The beginnings may be any times at all, in the past or the future.
-- **Selected keys that entered before the first beginning get one extra part,** since a breakdown never leaves a key out. It comes first, and is shown as beginning at the first Moment, about 18,000 years before 1970. To do without it, select `from` the first beginning, as above.
+- The call fails with `InvalidBeginnings` if the list is `:empty`, or if a time is `:not_later(position)` than the one before it. Positions count from 0.
+- Each period includes its beginning, and runs up to but not including the next. The last has no end, so give the selection a `before` to end it.
+- **Selected keys that entered before the first beginning get one extra part,** since a breakdown never leaves a key out. It comes first, and is shown as beginning at the first Moment. To do without it, select `from` the first beginning, as above.
 
 ## Dates in the future
 A step or a cancel that's dated far ahead still moves `latest` on, even if its key has never started. The package has no clock, and can't tell it from a quiet spell. Every step, cancel and question that's dated before it is then refused, and the only cure is to feed a new funnel without it. So check each event against your own clock before you record it:
@@ -250,43 +224,40 @@ carts: 1000000
 - While a clock that was set back catches up, every event gets the same time. So no allowance runs out, and finish times can be too short.
 - Feeders wait while a question is answered, and each question but `standing` looks at every key.
 
+## Memory and speed
+A funnel remembers every key that has started, so that none can count twice, and each segment that a key entered in. It lives in memory, and can't be saved.
+
+Answers take memory too, so size a machine by the questions that you'll ask. These are a whole program's peaks, with a million Int keys in three steps and ten segments of nine bytes, on the feed that we've found to take the most. Each answer is kept, and a development build takes up to 20 MB more.
+
+| What's asked for | Measured | Limit |
+|-|-|-|
+| A report | 140 MB | 160 MB |
+| Then breakdowns by day, by hour and by segment, in 365, 8,760 and 10 parts | 196 MB | 220 MB |
+| Then a list of all the keys | 278 MB | 310 MB |
+| Or just a breakdown that has a part for every key | 515 MB | 600 MB |
+| Or just a copy of the funnel | 212 MB | 250 MB |
+
+- **A list has its own copy of every key and of that key's segment.** With Int or Text keys, it takes at most 150 bytes for each key, plus 150% of the bytes in the key and its segment. So with segments of 2,000 bytes, a list of a million took 2.3 GB, though reports and breakdowns took no more than above. To list fewer, use a selection, `reached` or `state`.
+- **Copying a funnel copies what it keeps for every key,** so the time and memory grow with their number. One copy of that million took 30 ms and 90 MB. Stet makes a copy wherever you store a funnel and go on using the original, so pass it to a function plainly or with `edit`.
+- Each part of a breakdown is a whole report, with its own copy of the steps' names. More steps, longer keys or a segment for each key take more than the table says, and so do several questions at once.
+
+Feeding those million keys and reporting on them took under half a second. A breakdown took two or three reports' time, even a year's by the hour or by a list of its days, but one with a part for every key takes far longer.
+
 ## What's proved
 These hold for any steps and any feed. history.stet defines what an attempt is, and when it's expired or canceled.
 
-### Each key
-- A key counts once for a step if one of its attempts did all the steps up to that one, in order, in time and with no cancel in between. Otherwise it doesn't count for that step. So a later start can succeed after an earlier one has expired.
-- A key that hasn't finished is pending exactly when one of its attempts is neither canceled nor expired. So a key with time left is never lost.
-- A pending key's deadline is its newest start plus the allowance, or the last Moment if that's sooner. If it does nothing more, it's pending up to and including then, and no longer.
-- A lost key's step and its reason both come from its furthest attempt. It's canceled exactly when a cancel came while that attempt had time. Otherwise it's expired, and that attempt's allowance has run out.
-- A finisher is timed to its first finish, from the latest start that led to it.
-- A key's entry time and segment are those of its first start. No later event changes them, or the order in which the keys entered.
+- **Each key** stands as "How it counts" says. That covers the steps that it reached, whether it's finished, pending or lost, its deadline, the reason for its loss and its finish time. So a key with time left is never lost, and one that does nothing more is pending up to and including its deadline, and no longer.
+- **Entries** are those of each key's first start. No later event changes one, or the order in which the keys entered.
+- **A report** counts exactly the keys that its selection picks, under the declared steps, by name and in order. No step's count exceeds the one before it. Each key that reached a step either reached the next, is pending there or is lost there, and nobody is pending or lost at the last.
+- **Finish times** are each finisher's own, once, from the fastest to the slowest, and are none exactly when nobody has finished. The fastest, the slowest, the mean and each percentile are as described above.
+- **A breakdown** puts each selected key in exactly one part, that of its segment or of the period in which it entered. The parts are in order, and none is empty. Each is the report on just its keys, and together they have exactly the counts and finish times of the selection's report. Each part from `by_beginnings` begins at a listed time, but for the extra one.
+- **A list** has exactly the keys that the selection's report counts, or just those that match if you narrow it. Each is there once, in the order of entry, with its entry time, its segment and the same standing that `standing` gives.
+- **A call is refused** exactly when this page says that it fails. A step or a cancel that's refused changes nothing, and one that's taken sets `latest` to its time. Adding or removing any other events, anywhere and with any dates, changes no answer.
+- **What's kept for a key** is at most one timestamp per step, its entry time included, however many events it has. Besides those it has just its segment, how many steps it reached, whether it was canceled and how long it took.
+- **No call panics.** No index is out of range, no division is by zero and no count overflows.
 
-### Reports
-These hold for a report on all the keys, on a selection or on one part of a breakdown.
-- A report has the declared steps, by name and in order.
-- No step's count exceeds the one before it. Each key that reached a step either reached the next, is pending there or is counted in its `lost()`. At the last step nobody is pending or lost.
-- `finish_times` has one time for each finisher, which is its own, from the fastest to the slowest. It's none exactly when nobody has finished.
-- `fastest()` and `slowest()` are the least and the greatest of those times, and `mean()` is their average, rounded down to a microsecond. A percentile, such as the median, is the shortest of them within which at least that share of the finishers finished.
-
-### Selections, breakdowns and lists
-- A selection's report counts exactly the keys whose entry time and segment it picks.
-- Each selected key is in exactly one part of a breakdown: that of its segment, or of the period in which it entered. The parts are in order, and none is empty. Together they have exactly the counts and finish times of the selection's report.
-- Each part from `by_beginnings` begins at one of the listed times, and counts exactly the selected keys that entered from then until the next, if there is one. The only other part is for those that entered before them all, and begins at the first Moment.
-- A list has exactly the keys that the selection's report counts, or just those that match if you narrow it. Each is there once, in the order of entry, with its entry time, its segment and the same standing that `standing` gives.
-
-### Refusals
-- `Funnel.new` is refused exactly when there are no steps, the allowance is negative, or an event is both a step and a cancel.
-- A selection is refused exactly when it ends before it begins.
-- A step or a cancel is refused exactly when its time is before `latest`, and then it changes nothing. If it's taken, `latest` becomes its time.
-- Any other event is never refused and changes nothing, `latest` included. So adding or removing such events, anywhere and with any dates, changes no answer.
-- A question is refused if its time is before `latest`. `by_period` also refuses a length of zero or less, and `by_beginnings` a list that's empty or has a time that isn't later than the one before it. No other question is refused.
-
-### Memory and panics
-- What's kept for a key has a fixed limit, however many events it has: at most one timestamp per step, its entry time included. Besides those it has just its segment, how many steps it reached, whether it was canceled and how long it took.
-- No call panics: no index is out of range, no division is by zero and no count overflows.
-
-### Relying on them
-A claim of yours, or `must not panic`, can rely on all of the above about any of the three breakdowns. To speak of the keys in a part, use `list`, as in `part.report.steps[0].reached == orders.list(now).count(key => key.segment == part.segment)`. claims/ has a program for each breakdown, with a wording of each rule that's proved with no help. One that's worded differently, or joins several, may need proof steps of your own.
+### Relying on the proofs
+A claim of yours, or `must not panic`, can rely on all of that about any of the three breakdowns. claims/by_segment.stet, claims/by_period.stet and claims/by_beginnings.stet have a wording of each rule for you to copy, which is proved with no help. To speak of the keys in a part, use `list`, as in `part.report.steps[0].reached == orders.list(now).count(key => key.segment == part.segment)`. A claim that's worded differently, or joins several rules, may need proof steps of your own.
 
 ### Where the proofs stop
 - They're checked for five types of key: an Int, a Text, bytes, a tuple and a record (proved.stet).
@@ -296,11 +267,11 @@ A claim of yours, or `must not panic`, can rely on all of the above about any of
 - `percentile` panics if it's given a `percent` outside 0 to 100. That's checked at run time, unless your code is proved to keep it in range.
 
 ## What's only tested
-- Memory in bytes. A key's later events allocate nothing once it has been as far as it goes (tests/memory.tests). In a built program, five million events for one key take under 2 MB, and a million keys under 160 MB (test/large.stet). test/memory.sh reads each limit under "Memory and speed" from this page, and checks it.
-- Speed. A breakdown of a million keys, by segment, by the hour for a year or by a list of that year's days, takes no longer than five reports (test/crowded.sh).
-- What a refusal holds and says: which `InvalidPlan` or `InvalidBeginnings` it is, which of its two refusals `by_period` or `by_beginnings` gives, the times or the position in each, and the messages.
-- That the definitions in history.stet mean what this page says. The package is compared with a separate model that keeps every attempt (tests/model.tests).
-- That a caller who names no segment or selection can still handle just `OutOfOrder`, pass `record` and `report` as functions, and keep a funnel in a constant (tests/callers.tests).
-- That another project can use the package. test/user.sh adds it to a new one with no warning of unproved guards, and releases and runs the first four examples above, programs with seven kinds of key, and one under `must not panic`. test/guards.sh checks that no call has a guard that such a line could reject.
-- That a program which relies on a breakdown is released. test/small_claims.sh releases small ones with Int and Text keys, and test/every_claim.sh those in claims/, with Int keys. slow/every_key.sh does that for all five types of key. It takes a few minutes, so run it by hand after you change a claim.
-- The example for a server. test/server.sh releases and runs it as shown, and tests it with racing cores and a clock that jumps. It also proves, for that example's code, that no event or report is refused.
+- Memory in bytes is tested. test/memory.sh reads each limit under "Memory and speed" from this page, and checks it. A key's later events allocate nothing once it has been as far as it goes (tests/memory.tests). Even in a development build, five million events for one key take under 2 MB, and a million keys on an everyday feed under 160 MB (test/large.stet).
+- A breakdown of a million keys by segment, by the hour for a year or by a list of that year's days takes no longer than five reports (test/crowded.sh).
+- The tests check what a refusal holds and says, and which one is given when a call has several faults.
+- To check that the definitions in history.stet mean what this page says, the package is compared with a separate model that keeps every attempt (tests/model.tests).
+- A caller who names no segment or selection can handle just `OutOfOrder`, pass `record` and `report` as functions, and keep a funnel in a constant (tests/callers.tests).
+- Another project can add the package with no warning of unproved guards, and can release the examples above, programs with seven kinds of key, and one under `must not panic` (test/user.sh and test/guards.sh).
+- Programs that rely on a breakdown are released. test/small_claims.sh releases small ones with Int and Text keys, and test/every_claim.sh those in claims/ with Int keys. slow/every_key.sh does that for all five types of key. It takes several minutes, so run it by hand after you change a claim.
+- test/server.sh runs the example for a server as shown, and with racing cores and a clock that jumps. It also proves, for that example's code, that no event or report is refused.

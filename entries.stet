@@ -14,6 +14,8 @@ pub type Entry { pub readonly at: Moment, pub readonly segment: Size }
 
 pub fn Entries.new() -> Entries { Entries { list: [], segments: Map() } }
 
+// With many keys, a development build may note that testing the `where` here is slow. It's proved,
+// so a plain build or a release never tests it.
 pub fn Entries.push(edit self, at: Moment, segment: Str) {
   claim @list.size == old @list.size + 1
   claim @list[old @list.size].at == at and @segment_at(old @list.size) == segment
