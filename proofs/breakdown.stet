@@ -23,7 +23,6 @@ proof fn reports_break_down<P: Part, K: Key + Copy + Owned>(
 
   each_reports_its_keys(parts, steps, groups, keys, is_in)
   prove every part in parts { part.counted().can_be_part(steps) } by {
-    group_fits(keys, key => is_in(key, part.label()), steps.size)
     report.counts_somebody(part.counted(), steps, group_of(keys, key => is_in(key, part.label())))
   }
 
@@ -57,22 +56,7 @@ proof fn each_reports_its_keys<P: Part, K: Key + Copy + Owned>(
     group.size > 0 and part.counted().is_report_of(steps, group)
   } by {
     unfold are_reports_on(parts, steps, groups)
-    unfold are_groups_of(groups, keys, is_in)
-    group_fits(keys, key => is_in(key, part.label()), steps.size)
-    prove groups.get(part.label()) is some(found)
-      and found.size > 0
-      and found == group_of(keys, key => is_in(key, part.label()))
   }
-}
-
-proof fn group_fits<K: Key + Copy + Owned>(
-  keys: [ListedKey<K>],
-  is_in: fn(ListedKey<K>) -> Bool,
-  step_count: Int,
-) {
-  require every key in keys { key.standing.fits(step_count) }
-
-  claim every standing in group_of(keys, is_in) { standing.fits(step_count) }
 }
 
 proof fn each_has_one_part<P: Part, K: Key + Copy + Owned>(
@@ -89,18 +73,7 @@ proof fn each_has_one_part<P: Part, K: Key + Copy + Owned>(
     any part in parts { is_in(key, part.label()) }
   }
 
-  claim every key in keys { parts.count(part => is_in(key, part.label())) == 1 } by {
-    if groups.keys().first_where(label => is_in(key, label)) is some(label) {
-      count_same(parts, part => is_in(key, part.label()), part => part.label() == label)
-      label_occurs_once(parts, label)
-    }
-  }
-}
-
-proof fn label_occurs_once<P: Part>(parts: [P], label: P.Label) {
-  require are_in_order(parts) and any part in parts { part.label() == label }
-
-  claim parts.count(part => part.label() == label) == 1
+  claim every key in keys { parts.count(part => is_in(key, part.label())) == 1 }
 }
 
 proof fn counts_its_group<K: Key + Copy + Owned>(
@@ -120,7 +93,6 @@ proof fn counts_its_group<K: Key + Copy + Owned>(
     }
   } by {
     figures.counts_its_keys(figure, counted, steps, group_of(keys, is_in))
-    same_count(keys, is_in, key => figure.counts(key))
   }
 
   figures.spell_out(
@@ -129,15 +101,6 @@ proof fn counts_its_group<K: Key + Copy + Owned>(
       == keys.count(key => is_in(key) and figure.counts(key.standing)),
   )
   count_same(keys, key => is_in(key) and key.standing.reached > 0, is_in)
-}
-
-proof fn same_count<K: Key + Copy + Owned>(
-  keys: [ListedKey<K>],
-  is_in: fn(ListedKey<K>) -> Bool,
-  passes: fn(Standing) -> Bool,
-) {
-  claim group_of(keys, is_in).count(passes)
-    == keys.count(key => is_in(key) and passes(key.standing))
 }
 
 proof fn parts_add_up<P: Part, K: Key + Copy + Owned>(
@@ -199,7 +162,6 @@ proof fn figure_adds_up<P: Part, K: Key + Copy + Owned>(
       steps,
       group_of(keys, key => is_in(key, part.label())),
     )
-    same_count(keys, key => is_in(key, part.label()), key => figure.counts(key))
   }
 
   sum_by_rows_or_columns(

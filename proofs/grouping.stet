@@ -78,14 +78,4 @@ proof fn naming_keeps_groups<K: Key + Copy + Owned>(
   require entries.are_named(numbered, named)
 
   claim are_groups_of(named, keys, (key, segment) => key.segment == segment)
-
-  prove every name, group in named {
-    group.size > 0 and group == group_of(keys, key => key.segment == name)
-  } by {
-    filter_same(
-      keys,
-      key => key.segment == name,
-      key => entries.number_of(key.segment) == entries.number_of(name),
-    )
-  }
 }
