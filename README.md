@@ -232,9 +232,9 @@ Answers take memory too, so size a machine by the questions that you'll ask. The
 | What's asked for | Measured | Limit |
 |-|-|-|
 | A report | 140 MB | 160 MB |
-| Then breakdowns by day, by hour and by segment, in 365, 8,760 and 10 parts | 196 MB | 220 MB |
-| Then a list of all the keys | 278 MB | 310 MB |
-| Or just a breakdown that has a part for every key | 515 MB | 600 MB |
+| Then breakdowns by day, by hour and by segment, in 365, 8,760 and 10 parts | 192 MB | 220 MB |
+| Then a list of all the keys | 274 MB | 310 MB |
+| Or just a breakdown that has a part for every key | 468 MB | 600 MB |
 | Or just a copy of the funnel | 212 MB | 250 MB |
 
 - **A list has its own copy of every key and of that key's segment.** With Int or Text keys, it takes at most 150 bytes for each key, plus 150% of the bytes in the key and its segment. So with segments of 2,000 bytes, a list of a million took 2.3 GB, though reports and breakdowns took no more than above. To list fewer, use a selection, `reached` or `state`.
