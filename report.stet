@@ -20,13 +20,21 @@ pub fn StepCount.lost(self) -> Int { @expired + @canceled }
 // none until somebody has finished.
 pub data Report { steps: List<StepCount>, finish_times: FinishTimes? }
 
-// No step's count exceeds the one before it, and nobody goes missing between two steps. Nobody is
-// pending or lost at the last.
+// No step's count exceeds the one before it, and nobody goes missing.
 pub spec fn Report.adds_up(self) -> Bool {
+  (every step in 1..@steps.size { @steps[step].reached <= @steps[step - 1].reached })
+    and @misses_nobody()
+}
+
+// Each key at a step reached the next, is pending or was lost. Nobody is pending or lost at the
+// last.
+spec fn Report.misses_nobody(self) -> Bool {
+  // A user's proof that needs this still finds it, and one that sums the parts is far quicker.
+  opaque
+
   (every step in 1..@steps.size {
     before = @steps[step - 1]
-    @steps[step].reached <= before.reached
-      and before.reached == @steps[step].reached + before.pending + before.expired + before.canceled
+    before.reached == @steps[step].reached + before.pending + before.expired + before.canceled
       and before.reached == @steps[step].reached + before.pending + before.lost()
   }) and if @steps.last() is some(last) { last.pending == 0 and last.lost() == 0 }
 }
